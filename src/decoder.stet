@@ -1,0 +1,101 @@
+// Turns one source's bytes into events. Each source has its own decoder, so an omitted status can
+// only come from the same source.
+import ./midi { Data, Event, Message, RealTime, Status }
+
+pub table Damage   | message: LogLine {
+  no_status        | "left out data that has no status byte"
+  cut_short        | "left out a message that was cut short"
+  undefined_status | "left out an undefined status byte"
+  stray_end        | "left out an F7 that ends no SysEx"
+  unended_sysex    | "added the F7 of a SysEx that never ends"
+}
+
+pub type Decoder =
+  | idle
+  | running(Status)  // between messages, with a status that the next may omit
+  | begun(Status)
+  | half_read(Status, Data)
+  | in_sysex
+
+// What one byte did. A status byte can end the message before it, and then `ended` and `lost` are
+// about that message.
+pub data Step {
+  ended: Event? = none,
+  lost: Damage? = none,
+  event: Event? = none,
+  damage: Damage? = none,
+}
+
+pub fn Decoder.read(edit self, byte: u8) -> Step {
+  // A real-time byte is passed on, and disturbs nothing.
+  claim if byte >= 0xF8 {
+    self == old self and result == Step { event: :real_time(byte) }
+  }
+
+  // Nothing else comes out of a SysEx but its data, until it has been ended.
+  claim if old self is :in_sysex and byte < 0x80 {
+    self is :in_sysex and result == Step { event: :sysex_data(byte) }
+  }
+
+  claim (result.ended == :sysex_end) == (old self is :in_sysex and 0x80 <= byte < 0xF8)
+
+  if RealTime.of(byte) is some(real_time) { return Step { event: :real_time(real_time) } }
+  if Data.of(byte) is some(value) { return @read_data(value) }
+  @read_status(byte)
+}
+
+// Ends the message that is being read, since the stream has no more bytes.
+pub fn Decoder.finish(self) -> Step {
+  step = @interrupted()
+  if self is :in_sysex { Step { ..step, damage: :unended_sysex } } else { step }
+}
+
+// MIDI lets any status byte end a SysEx, so that isn't damage.
+fn Decoder.interrupted(self) -> Step {
+  match self {
+    :idle | :running(_) => Step {}
+    :begun(_) | :half_read(_, _) => Step { lost: :cut_short }
+    :in_sysex => Step { ended: :sysex_end }
+  }
+}
+
+fn Decoder.read_status(edit self, byte: u8) -> Step {
+  var step = @interrupted()
+  was_in_sysex = self is :in_sysex
+  self = :idle
+  if Status.of(byte) is some(status) {
+    if midi.data_size(status) == 0 {
+      step.event = :message(Message { status })
+    } else {
+      self = :begun(status)
+    }
+  } else if byte == midi.start_of_sysex {
+    self = :in_sysex
+    step.event = :sysex_start
+  } else if byte != midi.end_of_sysex {
+    step.damage = :undefined_status
+  } else if not was_in_sysex {
+    step.damage = :stray_end
+  }
+
+  step
+}
+
+fn Decoder.read_data(edit self, value: Data) -> Step {
+  match self {
+    :idle => Step { damage: :no_status }
+    :in_sysex => Step { event: :sysex_data(value) }
+    :half_read(status, first) => @complete(Message { status, first, second: value })
+    :running(status) | :begun(status) => if midi.data_size(status) == 1 {
+      @complete(Message { status, first: value })
+    } else {
+      self = :half_read(status, value)
+      Step {}
+    }
+  }
+}
+
+fn Decoder.complete(edit self, message: Message) -> Step {
+  self = if midi.can_run(message.status) { :running(message.status) } else { :idle }
+  Step { event: :message(message) }
+}

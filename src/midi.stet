@@ -1,0 +1,31 @@
+// The words of MIDI 1.0 that the rest of the program uses.
+
+pub type Data = u8 where it < 0x80
+pub type Channel = u8 where it < 16
+
+// The first byte of a channel message, or of one of the four defined system common messages.
+pub type Status = u8 where 0x80 <= it <= 0xEF or 0xF1 <= it <= 0xF3 or it == 0xF6
+
+// A byte that is a whole message, and may arrive in the middle of any other.
+pub type RealTime = u8 where it >= 0xF8
+
+pub const start_of_sysex: u8 = 0xF0
+pub const end_of_sysex: u8 = 0xF7
+
+// How many data bytes follow a status.
+pub table data_size(status: Status) -> Int {
+  0xF6         => 0
+  0xC0..=0xDF  => 1
+  0xF1 or 0xF3 => 1
+  else         => 2
+}
+
+// Only a channel message's status may be left out of the messages that follow it.
+pub fn can_run(status: Status) -> Bool { status < 0xF0 }
+
+// A data byte that the status doesn't call for is 0.
+pub data Message { status: Status, first: Data = 0, second: Data = 0 }
+  where (data_size(status) >= 1 or first == 0) and (data_size(status) == 2 or second == 0)
+
+// A SysEx can take seconds to arrive, so each of its bytes is an event with a time of its own.
+pub type Event = message(Message) | real_time(RealTime) | sysex_start | sysex_data(Data) | sysex_end
