@@ -29,3 +29,6 @@ pub data Message { status: Status, first: Data = 0, second: Data = 0 }
 
 // A SysEx can take seconds to arrive, so each of its bytes is an event with a time of its own.
 pub type Event = message(Message) | real_time(RealTime) | sysex_start | sysex_data(Data) | sysex_end
+
+// The real-time byte that returns a receiver to how it was at power-up.
+pub const system_reset: RealTime = 0xFF
