@@ -1,0 +1,35 @@
+import ./helpers { recording_of }
+import ./midi { Message }
+
+test "a message may span lines, and arrives with its last byte" {
+  expect recording_of("1: 90 3C\n2: F8\n\n2: 64 3E\n3.5: 00") == Recording {
+    events: [
+      Timed { time: 2, event: :real_time(0xF8) },
+      Timed { time: 2, event: :message(Message { status: 0x90, first: 60, second: 100 }) },
+      Timed { time: 3.5, event: :message(Message { status: 0x90, first: 62, second: 0 }) },
+    ],
+  }
+}
+
+test "a SysEx that never ends is closed at the last time in its file" {
+  expect recording_of("1: F0\n4:") == Recording {
+    events: [Timed { time: 1, event: :sysex_start }, Timed { time: 4, event: :sysex_end }],
+    warnings: [Warning { line: 2, damage: :unended_sysex }],
+  }
+}
+
+test "damage is reported by line, once for each run of it" {
+  expect recording_of("# joined late\n0: 3C 64 3E 64\n1: 40 90 3C F7").warnings == [
+    Warning { line: 2, damage: :no_status },
+    Warning { line: 3, damage: :no_status },
+    Warning { line: 3, damage: :cut_short },
+    Warning { line: 3, damage: :stray_end },
+  ]
+}
+
+test "a line that can't be read is refused, with its number" {
+  expect recording_of("0: F8\n\n1: G0") fails BadLine { line: 3, mistake: :bad_byte }
+  expect recording_of("2: F8\n1.999: F8") fails BadLine { line: 2, mistake: :time_goes_back }
+}
+
+test "an empty file is a silent source" { expect recording_of("") == Recording {} }
