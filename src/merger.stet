@@ -1,0 +1,33 @@
+// Plays the recordings side by side, and decides what goes out when.
+import ./gate { Arrival, Gate }
+import ./midi { Event }
+import ./recording { Recording }
+import ./stream_text { Milliseconds }
+
+// What went out for one source's event. `time` is after the arrival if it waited for a SysEx.
+pub data Turn { time: Milliseconds, arrival: Arrival, events: List<Event> }
+
+pub fn merge(recordings: [Recording], send: fn(Turn)) {
+  var gate = Gate.new(recordings.size), positions = List.filled(recordings.size, 0)
+  while next_arrival(recordings, positions) is some(arrival) {
+    positions[arrival.source] += 1
+    if gate.admit(arrival) { send(take_turn(arrival.time, arrival)) }
+    while gate.release() is some(waited) { send(take_turn(arrival.time, waited)) }
+  }
+}
+
+fn take_turn(time: Milliseconds, arrival: Arrival) -> Turn {
+  Turn { time, arrival, events: [arrival.event] }
+}
+
+// At equal times, the source that was named first goes first.
+fn next_arrival(recordings: [Recording], positions: [Int]) -> Arrival? {
+  var earliest: Arrival? = none
+  for source, each in recordings {
+    next = each.events.get(positions[source]) else continue
+    if earliest is some(other) and other.time <= next.time { continue }
+    earliest = Arrival { time: next.time, source, event: next.event }
+  }
+
+  earliest
+}
