@@ -1,0 +1,72 @@
+import server/scenarios {
+  CommandResult, check_all_or_nothing, read_file, read_file_bytes, run_command,
+}
+
+const keys = "# Two notes\r\n0: 90 3C F8 64\r\n2.5: 3C 00\r\n"
+
+fn with_tool(scene: fn()) {
+  files: [(Str, [u8])] = [
+    ("keys", keys),
+    ("knobs", "1: B0 63 01 62 08 06 40\n2: F0 7D\n3: F7\n"),
+    ("late", "0: 3C 64\n1: C0 05\n"),
+    ("typo", "0: F8\n1: 9O\n"),
+    ("old", "0: FE\n"),
+  ]
+  scenarios.run(main, autostart: false, files: files, scene)
+}
+
+test "the merged stream is saved" with scenarios {
+  with_tool(() => {
+    expect run_command("keys knobs --out new") == CommandResult {}
+    expect read_file("new") == "0: F8 90 3C 64\n1: B0 63 01 62 08 06 40\n2: F0 7D\n3: F7 90 3C 00\n"
+  })
+}
+
+test "--raw saves just the bytes" with scenarios {
+  with_tool(() => {
+    expect run_command("keys --raw -o new").exit_code == 0
+    expect read_file_bytes("new") == [0xF8, 0x90, 0x3C, 0x64, 0x3C, 0x00]
+  })
+}
+
+test "damaged MIDI is reported, and the rest is merged" with scenarios {
+  with_tool(() => {
+    result = run_command("late -o new")
+    expect result.exit_code == 1
+    expect result.stderr == "midimerge: late: line 1: left out data that has no status byte\n"
+    expect read_file("new") == "1: C0 05\n"
+  })
+}
+
+test "a source that can't be read stops the run before anything is written" with scenarios {
+  with_tool(() => {
+    expect run_command("keys typo -o old") == CommandResult {
+      exit_code: 2,
+      stderr: "midimerge: typo: line 2: expected bytes of two hex digits each, with spaces between them\n",
+    }
+
+    expect run_command("keys absent -o old")
+      == CommandResult { exit_code: 2, stderr: "midimerge: absent: no such file or folder\n" }
+    expect read_file("old") == "0: FE\n"
+  })
+}
+
+test "a source is never overwritten" with scenarios {
+  with_tool(() => {
+    expect run_command("knobs keys -o ./keys")
+      == CommandResult { exit_code: 2, stderr: "midimerge: keys: a source can't also be --out\n" }
+    expect read_file("keys") == keys
+  })
+}
+
+test "it needs a source, and a place that it can write to" with scenarios {
+  with_tool(() => {
+    expect run_command("-o new").exit_code == 2
+    expect run_command("keys").exit_code == 2
+    expect run_command("keys -o absent/new").exit_code == 3
+  })
+}
+
+test "whatever fails, the stream is the old one or the new one" with scenarios {
+  with_tool(() => check_all_or_nothing("keys knobs -o old"))
+}
