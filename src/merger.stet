@@ -2,22 +2,24 @@
 import ./gate { Arrival, Gate }
 import ./midi { Event }
 import ./recording { Recording }
+import ./router { Router }
 import ./stream_text { Milliseconds }
 
 // What went out for one source's event. `time` is after the arrival if it waited for a SysEx.
 pub data Turn { time: Milliseconds, arrival: Arrival, events: List<Event> }
 
 pub fn merge(recordings: [Recording], send: fn(Turn)) {
-  var gate = Gate.new(recordings.size), positions = List.filled(recordings.size, 0)
+  var gate = Gate.new(recordings.size), routes = Router.new(recordings.size)
+  var positions = List.filled(recordings.size, 0)
   while next_arrival(recordings, positions) is some(arrival) {
     positions[arrival.source] += 1
-    if gate.admit(arrival) { send(take_turn(arrival.time, arrival)) }
-    while gate.release() is some(waited) { send(take_turn(arrival.time, waited)) }
+    if gate.admit(arrival) { send(take_turn(edit routes, arrival.time, arrival)) }
+    while gate.release() is some(waited) { send(take_turn(edit routes, arrival.time, waited)) }
   }
 }
 
-fn take_turn(time: Milliseconds, arrival: Arrival) -> Turn {
-  Turn { time, arrival, events: [arrival.event] }
+fn take_turn(edit routes: Router, time: Milliseconds, arrival: Arrival) -> Turn {
+  Turn { time, arrival, events: routes.route(arrival.source, arrival.event) }
 }
 
 // At equal times, the source that was named first goes first.

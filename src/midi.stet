@@ -36,3 +36,20 @@ pub const system_reset: RealTime = 0xFF
 // Whether the event sets the song or the position that later Start, Continue and clock bytes play
 // from.
 pub fn Event.is_cue(self) -> Bool { self is :message(message) and message.status is 0xF2 | 0xF3 }
+
+// A control change, without its channel.
+pub data Control { number: Data, value: Data }
+
+pub fn Message.channel(self) -> Channel {
+  require can_run(@status)
+
+  @status & 0x0F
+}
+
+pub fn Message.control(self) -> Control? {
+  if @status is 0xB0..=0xBF { Control { number: @first, value: @second } } else { none }
+}
+
+pub fn Control.on(self, channel: Channel) -> Message {
+  Message { status: 0xB0 + channel, first: @number, second: @value }
+}

@@ -1,0 +1,76 @@
+import ./helpers { merged }
+
+// In hex, 63 and 62 select an NRPN, 65 and 64 select an RPN, and 06, 26, 60 and 61 change it.
+
+test "a selection is sent again when another source has replaced it, and only then" {
+  change = each("06", "60", "61")
+  expect merged([
+    "0: B0 63 01 62 08 06 10\n2: {change} 11\n3: {change} 12",
+    "1: B0 65 00 64 00 06 02",
+  ])
+    == "0: B0 63 01 62 08 06 10\n1: 65 00 64 00 06 02\n2: 63 01 62 08 {change} 11\n3: {change} 12\n"
+}
+
+test "the halves of two selections don't mix" {
+  expect merged(["0: B0 63 01\n2: 62 08\n4: 06 10", "1: B0 63 02\n3: 62 09\n5: 06 20"])
+    == "4: B0 63 01 62 08 06 10\n5: 63 02 62 09 06 20\n"
+}
+
+test "a source that changes half of its selection keeps its own other half" {
+  expect merged(["0: B0 63 01 62 08\n2: 62 09 06 10", "1: B0 63 02 62 00 06 20"])
+    == "1: B0 63 02 62 00 06 20\n2: 63 01 62 09 06 10\n"
+}
+
+test "a half that was never selected is 127, and not another source's" {
+  expect merged(["1: B0 62 09 06 10", "0: B0 63 02 62 00 06 20"])
+    == "0: B0 63 02 62 00 06 20\n1: 63 7F 62 09 06 10\n"
+}
+
+test "a selection that is already in force is left out" {
+  expect merged(["0: B0 63 01 62 08 06 10\n1: 63 01 62 08 06 11", "2: B0 63 01 62 08 06 12"])
+    == "0: B0 63 01 62 08 06 10\n1: 06 11\n2: 06 12\n"
+}
+
+test "channels have selections of their own" {
+  expect merged(["0: B0 63 01 62 08 06 10\n2: 06 11", "1: BF 63 02 62 09 06 20"])
+    == "0: B0 63 01 62 08 06 10\n1: BF 63 02 62 09 06 20\n2: B0 06 11\n"
+}
+
+test "a value with no selection doesn't reach another source's parameter" {
+  expect merged(["0: B0 06 10\n2: 06 11", "1: B0 63 02 62 09 06 20"])
+    == "0: B0 06 10\n1: 63 02 62 09 06 20\n2: 65 7F 64 7F 06 11\n"
+}
+
+test "a fine value completes its own source's coarse value" {
+  own = "0: B0 63 01 62 08 06 10\n2: 26 05\n3: 26 06"
+  expect merged([own, "1: B0 63 01 62 09 06 20"])
+    == "0: B0 63 01 62 08 06 10\n1: 63 01 62 09 06 20\n2: 63 01 62 08 06 10 26 05\n3: 26 06\n"
+  expect merged([own, "1: B0 63 01 62 08 06 20"])
+    == "0: B0 63 01 62 08 06 10\n1: 06 20\n2: 06 10 26 05\n3: 26 06\n"
+}
+
+test "a source's own step isn't undone by its old coarse value" {
+  stream = "0: B0 63 01 62 08 06 10 60 00 26 05\n"
+  expect merged([stream]) == stream
+}
+
+test "a deselection is passed on, and doesn't take away another source's parameter" {
+  expect merged(["0: B0 63 01 62 08 06 10\n2: 06 11", "1: B0 65 7F 64 7F"])
+    == "0: B0 63 01 62 08 06 10\n1: 65 7F 64 7F\n2: 63 01 62 08 06 11\n"
+}
+
+test "a selection is sent again after anything that may have reset the receiver" {
+  (reset, status) = each(("B0 79 00", ""), ("FF", "B0 "), ("F0 7E 7F 09 01 F7", "B0 "))
+  expect merged(["0: B0 63 01 62 08 06 10\n2: 06 11", "1: {reset}"])
+    .ends_with("\n2: {status}63 01 62 08 06 11\n")
+}
+
+test "a source's own reset deselects its parameter" {
+  expect merged(["0: B0 63 01 62 08 06 10\n1: {each("79 00", "FF")}\n2: 06 11"])
+    .ends_with(" 65 7F 64 7F 06 11\n")
+}
+
+test "values that waited for a SysEx still reach their own parameters" {
+  expect merged(["0: B0 63 01 62 08 06 10\n2: 06 11", "1: F0\n3: F7", "2: B0 63 02 62 09 06 20"])
+    == "0: B0 63 01 62 08 06 10\n1: F0\n3: F7 B0 63 01 62 08 06 11 63 02 62 09 06 20\n"
+}
