@@ -3,6 +3,7 @@
 // A source's selection isn't passed on as it arrives. It's remembered, and sent whole just ahead of
 // a value that needs it. So halves of two selections never mix, and a repeated one costs nothing.
 import ./midi { Control, Data }
+import ./receiver { Receiver, Target, hear, hear_all, is_selection, is_value, target }
 
 pub type Kind = rpn | nrpn
 pub data Number { msb: Data = 127, lsb: Data = 127 }
@@ -36,7 +37,11 @@ pub type Selection {
   coarse: Data? = none,
 }
 
-pub fn Selection.new() -> Selection { Selection {} }
+pub fn Selection.new() -> Selection {
+  claim alone(result) == Receiver { obeys_reset: true }
+
+  Selection {}
+}
 
 pub fn Selection.parameter(self) -> Parameter {
   Parameter { kind: @kind, number: if @kind is :rpn { @rpn } else { @nrpn } }
@@ -70,16 +75,66 @@ fn coarse_after(coarse: Data?, change: Change, value: Data) -> Data? {
 // What the merged stream's receiver is known to hold. A field is none if that isn't known.
 pub type Output { parameter: Parameter? = no_parameter, coarse: Data? = none }
 
-pub fn Output.new() -> Output { Output {} }
+pub fn Output.new() -> Output {
+  claim every obeys_reset: Bool { is_true_of(result, Receiver { obeys_reset }) }
+
+  Output {}
+}
 
 // Call this after sending anything that some receivers take as a reset, and others ignore.
 pub fn Output.doubt(edit self) {
+  claim every real: Receiver {
+    if is_true_of(old self, real) {
+      is_true_of(self, real) and is_true_of(self, Receiver { obeys_reset: real.obeys_reset })
+    }
+  }
+
   if @parameter != no_parameter { @parameter = none }
   @coarse = none
 }
 
 // Returns what to send for a control change from the source whose selection is `own`.
 pub fn Output.forward(edit self, edit own: Selection, control: Control) -> List<Control> {
+  // `own` follows a receiver that hears only this source, and `self` stays true of the real one.
+  claim alone(own) == hear(alone(old own), control)
+  claim every real: Receiver {
+    if is_true_of(old self, real) { is_true_of(self, hear_all(real, result)) }
+  }
+
+  // Anything but a selection is passed on, and a value goes last.
+  claim if is_value(control) { result.last() == control }
+  claim if not is_value(control) and not is_selection(control) { result == [control] }
+
+  // Every value that is sent reaches the parameter that this source selected.
+  claim every real: Receiver {
+    if is_true_of(old self, real) {
+      every at, sent in result {
+        if is_value(sent) {
+          target(hear_all(real, result[..at])) == target(alone(old own))
+        }
+      }
+    }
+  }
+
+  // A fine value completes this source's coarse value.
+  claim every real: Receiver {
+    if is_true_of(old self, real) and control.number == 38 and alone(old own).coarse is not none {
+      hear_all(real, result).coarse == alone(old own).coarse
+    }
+  }
+
+  // No value is made up or doubled, apart from that coarse one.
+  claim every at, sent in result {
+    if is_value(sent) and (at < result.size - 1 or sent != control) {
+      control.number == 38 and sent.number == 6 and (old own).coarse == sent.value
+    }
+  }
+
+  // A selection that is known to be in force isn't sent again.
+  claim if old @parameter == own.parameter() {
+    every sent in result { not is_selection(sent) }
+  }
+
   own.follow(control)
   var sent = List<Control>()
   match role(control.number) {
@@ -119,4 +174,28 @@ fn Output.select(edit self, parameter: Parameter, edit sent: List<Control>) {
   })
 
   self = Output { parameter }
+}
+
+// The receiver that this source would have, if it had one to itself.
+spec fn alone(own: Selection) -> Receiver {
+  Receiver {
+    obeys_reset: true,
+    is_nrpn: own.kind is :nrpn,
+    rpn_msb: own.rpn.msb,
+    rpn_lsb: own.rpn.lsb,
+    nrpn_msb: own.nrpn.msb,
+    nrpn_lsb: own.nrpn.lsb,
+    coarse: if own.coarse is some(value) { Int(value) } else { none },
+  }
+}
+
+spec fn is_true_of(output: Output, real: Receiver) -> Bool {
+  has_parameter = if output.parameter is some(known) {
+    target(real)
+      == Target { is_nrpn: known.kind is :nrpn, msb: known.number.msb, lsb: known.number.lsb }
+  } else {
+    true
+  }
+
+  has_parameter and (if output.coarse is some(value) { real.coarse == Int(value) } else { true })
 }
