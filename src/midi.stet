@@ -53,3 +53,5 @@ pub fn Message.control(self) -> Control? {
 pub fn Control.on(self, channel: Channel) -> Message {
   Message { status: 0xB0 + channel, first: @number, second: @value }
 }
+
+pub fn Message.is_program_change(self) -> Bool { @status is 0xC0..=0xCF }

@@ -1,11 +1,17 @@
 // Keeps what each source has selected on each channel, and what the merged stream has.
+import ./banks { Bank }
 import ./midi { Event, Message }
-import ./parameters { Output, Selection }
+import ./parameters { Selection }
 
-// One source's selections, by channel.
-type Source { selections: [Selection; 16] = [Selection.new(); 16] }
+type SourceChannel { selection: Selection = Selection.new(), bank: Bank = Bank {} }
+type Source { channels: [SourceChannel; 16] = [SourceChannel {}; 16] }
 
-pub type Router { sources: List<Source>, outputs: [Output; 16] = [Output.new(); 16] }
+type OutputChannel {
+  parameters: parameters.Output = parameters.Output.new(),
+  banks: banks.Output = banks.Output.new(),
+}
+
+pub type Router { sources: List<Source>, outputs: [OutputChannel; 16] = [OutputChannel {}; 16] }
 
 pub fn Router.new(source_count: Size) -> Router {
   Router { sources: List.filled(source_count, Source {}) }
@@ -15,26 +21,34 @@ pub fn Router.new(source_count: Size) -> Router {
 // the order that events go out, which isn't always the order that they arrive in.
 pub fn Router.route(edit self, source: Size, event: Event) -> List<Event> {
   match event {
-    :message(message) => return @route_message(source, message).map(each => Event.message(each))
+    :message(message) => if midi.can_run(message.status) {
+      edit own = @sources[source].channels[message.channel()]
+      return @outputs[message.channel()].forward(edit own, message).map(sent => Event.message(sent))
+    }
     :real_time(byte) => if byte == midi.system_reset {
       @sources[source] = Source {}
-      @doubt_selections()
+      for edit output in @outputs {
+        output.parameters.doubt()
+        output.banks.doubt()
+      }
     }
-    // A SysEx may be a reset, as General MIDI System On is.
-    :sysex_end => @doubt_selections()
+
+    // A SysEx may be a reset, as General MIDI System On is. Banks are left alone, since sending one
+    // again would undo a reset that its own source meant.
+    :sysex_end => for edit output in @outputs { output.parameters.doubt() }
     :sysex_start | :sysex_data(_) => {}
   }
 
   [event]
 }
 
-fn Router.route_message(edit self, source: Size, message: Message) -> List<Message> {
-  control = message.control() else return [message]
+fn OutputChannel.forward(edit self, edit own: SourceChannel, message: Message) -> List<Message> {
   channel = message.channel()
-  @outputs[channel].forward(edit @sources[source].selections[channel], control)
-    .map(each => each.on(channel))
-}
+  if message.is_program_change() {
+    return @banks.restore(own.bank).map(sent => sent.on(channel)) + [message]
+  }
 
-fn Router.doubt_selections(edit self) {
-  for edit output in @outputs { output.doubt() }
+  control = message.control() else return [message]
+  @banks.follow(edit own.bank, control)
+  @parameters.forward(edit own.selection, control).map(sent => sent.on(channel))
 }
