@@ -1,11 +1,13 @@
 import cli
 import io
+import printf
+import ./listing { Listing }
 import ./merger
 import ./recording { BadLine, Recording }
 import ./stream_writer { StreamWriter }
 
-// Merges timed MIDI byte streams into one. Each line of a stream has a time in milliseconds and the
-// bytes that arrive then, as in "12.5: 90 3C 64".
+// Merges timed MIDI byte streams into one, and prints its notes and parameter changes. Each line of
+// a stream has a time in milliseconds and the bytes that arrive then, as in "12.5: 90 3C 64".
 data Options {
   sources: Sources,
   out: cli.File,  // write the merged stream to FILE
@@ -57,10 +59,19 @@ fn run(options: Options) -> u8 {
   is_damaged = report_damage(options.sources, recordings)
 
   var writer = StreamWriter.new(if options.raw { :raw } else { :timed })
-  merger.merge(recordings, turn => writer.add(turn))
+  var list = Listing.new(options.sources.map(source => printf.replace_control_chars(source.text())))
+  merger.merge(recordings, turn => {
+    writer.add(turn)
+    list.add(turn)
+  })
+
   stream = writer.finish()
   io.save_or_print(options.out.path(), add => add(stream)) catch e {
     fail Failure.write_failed("can't write the merged stream: {e}")
+  }
+
+  io.with_stdout(add => add(list.text)) catch e {
+    fail Failure.write_failed("the stream was written, but the list is incomplete: {e}")
   }
 
   if is_damaged { 1 } else { 0 }

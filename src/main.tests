@@ -15,9 +15,19 @@ fn with_tool(scene: fn()) {
   scenarios.run(main, autostart: false, files: files, scene)
 }
 
-test "the merged stream is saved" with scenarios {
+test "the merged stream is saved, and its list is printed" with scenarios {
   with_tool(() => {
-    expect run_command("keys knobs --out new") == CommandResult {}
+    expect run_command("keys knobs --out new") == CommandResult {
+      stdout: """
+           time (ms)  source  ch  event
+               0.000  keys     1  note on C4 (60), velocity 100
+               1.000  knobs    1  NRPN 1/8 coarse 64  [selection sent]
+               3.000  knobs       SysEx of 3 bytes, begun at 2 ms
+               3.000  keys     1  note off C4 (60)  [waited 0.5 ms]
+
+        """,
+    }
+
     expect read_file("new") == "0: F8 90 3C 64\n1: B0 63 01 62 08 06 40\n2: F0 7D\n3: F7 90 3C 00\n"
   })
 }

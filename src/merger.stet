@@ -1,12 +1,14 @@
 // Plays the recordings side by side, and decides what goes out when.
 import ./gate { Arrival, Gate }
 import ./midi { Event }
+import ./parameters { Selection }
 import ./recording { Recording }
 import ./router { Router }
 import ./stream_text { Milliseconds }
 
 // What went out for one source's event. `time` is after the arrival if it waited for a SysEx.
-pub data Turn { time: Milliseconds, arrival: Arrival, events: List<Event> }
+// `selection` is the source's own, after a control change.
+pub data Turn { time: Milliseconds, arrival: Arrival, events: List<Event>, selection: Selection? }
 
 pub fn merge(recordings: [Recording], send: fn(Turn)) {
   var gate = Gate.new(recordings.size), routes = Router.new(recordings.size)
@@ -19,7 +21,8 @@ pub fn merge(recordings: [Recording], send: fn(Turn)) {
 }
 
 fn take_turn(edit routes: Router, time: Milliseconds, arrival: Arrival) -> Turn {
-  Turn { time, arrival, events: routes.route(arrival.source, arrival.event) }
+  events = routes.route(arrival.source, arrival.event)
+  Turn { time, arrival, events, selection: routes.selection_for(arrival.source, arrival.event) }
 }
 
 // At equal times, the source that was named first goes first.

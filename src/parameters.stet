@@ -34,7 +34,7 @@ pub type Selection {
   kind: Kind = :rpn,
   rpn: Number = Number {},
   nrpn: Number = Number {},
-  coarse: Data? = none,
+  pub readonly coarse: Data? = none,
 }
 
 pub fn Selection.new() -> Selection {

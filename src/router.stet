@@ -42,6 +42,13 @@ pub fn Router.route(edit self, source: Size, event: Event) -> List<Event> {
   [event]
 }
 
+// Returns the source's selection on the event's channel, if the event is a control change.
+pub fn Router.selection_for(self, source: Size, event: Event) -> Selection? {
+  :message(message) = event else return none
+  if message.control() is none { return none }
+  @sources[source].channels[message.channel()].selection
+}
+
 fn OutputChannel.forward(edit self, edit own: SourceChannel, message: Message) -> List<Message> {
   channel = message.channel()
   if message.is_program_change() {

@@ -32,8 +32,10 @@ fn read_byte(word: [u8]) -> u8? {
   if word.size == 2 { u8.of(try word.parse_digits(16)) } else { none }
 }
 
+pub fn time_text(time: Milliseconds) -> Text { time.text().without_trailing_zeros() }
+
 pub fn Chunk.line(self) -> Text {
-  var line = "{@time.text().without_trailing_zeros()}:"
+  var line = "{time_text(@time)}:"
   for byte in @bytes { line.add(" {Int(byte).hex(2).upper_ascii()}") }
   line + "\n"
 }
