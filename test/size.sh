@@ -1,0 +1,27 @@
+#!/bin/sh
+# Merges about what two MIDI cables can carry in ten minutes, and then holds one of them up behind a
+# SysEx of a megabyte.
+set -eu
+
+count=600000
+knob() {
+  awk -v n=$count -v lsb="$1" 'BEGIN {
+    print "0: B0 63 01 62 " lsb
+    for (t = 1; t <= n; t++) printf "%d: 06 F8 %02X\n", t, t % 128
+  }'
+}
+knob 08 > a
+knob 09 > b
+awk -v n=$count 'BEGIN { print "0: F0"; for (t = 0; t < n; t++) print t ": 01 02"; print n + 1 ": F7" }' > dump
+
+start=$(date +%s)
+"$PROGRAM" a b -o merged > list
+[ "$(grep -c ' a  .*NRPN 1/8 coarse' list)" = $count ]
+[ "$(grep -c ' b  .*NRPN 1/9 coarse' list)" = $count ]
+[ "$(grep -c '63 01 62 08 06 .. F8 63 01 62 09 06 ..$' merged)" = $count ]
+
+"$PROGRAM" dump a -o merged > list
+grep -q "SysEx of $((2 * count + 2)) bytes" list
+[ "$(grep -c 'NRPN 1/8 coarse.*waited' list)" = $count ]
+[ "$(grep -c ': 01 02 F8$' merged)" = $((count - 1)) ]
+echo "the two merges took $(( $(date +%s) - start )) s"
