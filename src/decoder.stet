@@ -10,11 +10,13 @@ pub table Damage   | message: LogLine {
   unended_sysex    | "added the F7 of a SysEx that never ends"
 }
 
+pub type TwoByteStatus = Status where midi.data_size(it) == 2
+
 pub type Decoder =
   | idle
   | running(Status)  // between messages, with a status that the next may omit
   | begun(Status)
-  | half_read(Status, Data)
+  | half_read(TwoByteStatus, Data)
   | in_sysex
 
 // What one byte did. A status byte can end the message before it, and then `ended` and `lost` are
