@@ -6,12 +6,40 @@
 - Two sources may play the same key, or turn the same controller, on the same channel. Both are passed
   on as they are, so one source's note-off ends the other's note, as it does with a hardware merger.
   Should a note last until both have let go?
+- Controllers 33 to 63 may be the fine halves of 1 to 31, or knobs of their own, and the bytes don't
+  say which. Apart from data entry (6 and 38), they're passed on as they are, so two sources that turn
+  the same 14-bit controller can mix their halves. Should an option pair them?
+- If two sources send clocks, both are passed on, and a receiver sees their tempos added. Should only
+  one source keep time?
 
 ## Rules that must always hold
 1. Every value reaches the parameter that its own controller selected.
 2. A message without a status byte never takes on the status of another controller's message.
 3. A clock byte never disturbs a partly read message.
 4. Nothing but real-time bytes gets inside a system-exclusive message (SysEx).
-5. Nothing that I played is lost, sent early or put out of order, and I'm told of any damaged bytes
-   that were left out.
+5. No note or change that I played is lost, sent early or put out of order, and I'm told of any
+   damaged bytes that were left out.
 6. A run never overwrites my recordings, or leaves half of a merged stream.
+
+## Other rules
+- Each source, and the receiver, starts as at power-up: no status, no parameter selected, and bank 0.
+- A selection that no value follows isn't sent, unless it's the deselection RPN 127/127. So
+  controllers 98 to 101 can't serve as plain knobs.
+- A selection is always sent as both halves. A half that its source never gave is 127.
+- A value with no selection is passed on, after a deselection if another source's parameter is in force.
+- A source's own Reset All Controllers or System Reset deselects its parameter, and its System Reset
+  also returns it to bank 0. Other sources keep theirs.
+- After either reset or any SysEx, the next value has its selection sent again. A bank is sent again
+  after a System Reset, but not after a SysEx.
+- A coarse value isn't sent again once its source has selected, incremented or decremented since.
+- A System Reset waits for another source's SysEx, as a message does. A source's real-time bytes wait
+  behind its own waiting System Reset, Song Position or Song Select.
+- A System Reset doesn't disturb a partly read message either, but the merged stream gives a status
+  after it. The undefined real-time bytes F9 and FD are passed on.
+- A SysEx that another status byte ends is given its F7. So is one that's still open at the last time
+  in its file, which counts as damage.
+- The other kinds of damage are left out: data with no status, a message that's cut short, a stray F7,
+  and the undefined F4 and F5.
+- Bytes take no time to send, so the merged stream may be denser than a cable could carry.
+- The list leaves out clocks, active sensing, time code, F9, FD and selections. It numbers channels
+  from 1 and programs from 0, and calls key 60 C4.
