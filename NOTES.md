@@ -31,6 +31,8 @@
   also returns it to bank 0. Other sources keep theirs.
 - After either reset or any SysEx, the next value has its selection sent again. A bank is sent again
   after a System Reset, but not after a SysEx.
+- Some receivers clear a bank's LSB at each MSB. So a bank is sent again if either kind of receiver
+  needs it, and its LSB goes first if that isn't 0 and its source gave the MSB last.
 - A coarse value isn't sent again once its source has selected, incremented or decremented since.
 - A System Reset waits for another source's SysEx, as a message does. A source's real-time bytes wait
   behind its own waiting System Reset, Song Position or Song Select.

@@ -15,6 +15,21 @@ test "another source's MSB may have cleared the LSB, even if the MSB is the same
     == "0: B0 00 01 20 02\n1: 00 01\n2: 00 01 20 02 C0 05\n"
 }
 
+test "another source's MSB may have cleared the LSB, even if both halves are the same" {
+  expect merged(["0: B0 00 01 20 02\n2: C0 05", "1: B0 20 02 00 01"])
+    == "0: B0 00 01 20 02\n1: 20 02 00 01\n2: 00 01 20 02 C0 05\n"
+}
+
+test "an LSB that its own source's MSB may have cleared is sent again ahead of that MSB" {
+  expect merged(["0: B0 20 02 00 01\n2: C0 05", "1: B0 00 01 20 02"])
+    == "0: B0 20 02 00 01\n1: 00 01 20 02\n2: 20 02 00 01 C0 05\n"
+}
+
+test "a source by itself keeps its bank, in whatever order it gives the halves" {
+  stream = "0: B0 {each("00 01 20 02", "20 02 00 01", "00 01 20 02 00 03")} C0 05\n"
+  expect merged([stream]) == stream
+}
+
 test "channels have banks of their own" {
   expect merged(["1: C0 05", "0: B1 00 03"]) == "0: B1 00 03\n1: C0 05\n"
 }

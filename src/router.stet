@@ -3,7 +3,7 @@ import ./banks { Bank }
 import ./midi { Event, Message }
 import ./parameters { Selection }
 
-type SourceChannel { selection: Selection = Selection.new(), bank: Bank = Bank {} }
+type SourceChannel { selection: Selection = Selection.new(), bank: Bank = Bank.new() }
 type Source { channels: [SourceChannel; 16] = [SourceChannel {}; 16] }
 
 type OutputChannel {
