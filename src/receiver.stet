@@ -46,3 +46,24 @@ pub spec fn hear_all(before: Receiver, controls: [Control]) -> Receiver {
   last = controls.last() else return before
   hear(hear_all(before, controls[..controls.size - 1]), last)
 }
+
+// The bank that a program change would choose from. MIDI lets an MSB clear the LSB, but not every
+// receiver does that.
+pub spec data BankSelect { clears_lsb: Bool, msb: Int = 0, lsb: Int = 0 }
+
+pub spec fn is_bank_select(control: Control) -> Bool { control.number is 0 | 32 }
+
+pub spec fn hear_bank(before: BankSelect, control: Control) -> BankSelect {
+  value = Int(control.value)
+  match control.number {
+    0 if before.clears_lsb => BankSelect { ..before, msb: value, lsb: 0 }
+    0 => BankSelect { ..before, msb: value }
+    32 => BankSelect { ..before, lsb: value }
+    else => before
+  }
+}
+
+pub spec fn hear_banks(before: BankSelect, controls: [Control]) -> BankSelect {
+  last = controls.last() else return before
+  hear_bank(hear_banks(before, controls[..controls.size - 1]), last)
+}
