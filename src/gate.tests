@@ -53,6 +53,21 @@ test "Continue and its clocks wait behind their own Song Position, and other clo
   ]) == [0, 4, 5, 1, 2, 3, 6, 7, 8]
 }
 
+test "once its Song Position has gone, a clock doesn't wait for the next SysEx too" {
+  expect order_of([
+    (0, :sysex_start),
+    (1, song_position),
+    (2, :sysex_start),
+    (1, note),
+    (1, resume),
+    (0, :sysex_end),
+    (1, clock),
+    (1, song_position),
+    (1, clock),
+    (2, :sysex_end),
+  ]) == [0, 5, 1, 2, 4, 6, 9, 3, 7, 8]
+}
+
 test "a reset waits for another source's SysEx, but not for its own" {
   expect order_of([(0, :sysex_start), (1, note), (1, reset), (0, reset), (0, :sysex_end)])
     == [0, 3, 4, 1, 2]
