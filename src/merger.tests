@@ -1,6 +1,7 @@
-import random
 import ./helpers { merged }
-import ./model { Heard }
+import ./model { Habits }
+import ./players
+import ./schedule { Delivery }
 
 test "an omitted status is put back after another source's message" {
   expect merged(["0: 90 3C 64\n2: 3E 64\n3: 40 64", "1: B0 07 50"])
@@ -31,42 +32,33 @@ test "a SysEx that is never ended doesn't hold up the others for good" {
 
 test "silent sources make an empty stream" { expect merged(["", "5:"]) == "" }
 
-// Compares what one source meant with what the receiver of the merged stream got from it.
-fn expect_same_meaning(meant: [Heard], got: [Heard], can_wait: Bool) {
-  var at = 0
-  for wanted in meant {
-    // It was sent again.
-    if wanted.coarse is some(coarse) and got[at].meaning == coarse { at += 1 }
-    expect got[at].meaning == wanted.meaning
-    if wanted.coarse is not none { expect got[at].coarse == wanted.coarse }
-    if can_wait { expect got[at].time >= wanted.time } else { expect got[at].time == wanted.time }
-    at += 1
-  }
-
-  expect at == got.size
-}
-
-test "a receiver gets from each source what it would get from that source alone" (
+test "each event goes out just when it is due, and means what it would from its source alone" (
   seed: u64,
   has_sysex: Bool,
+  habits: Habits,
 ) {
-  var rng = random.new(seed)
-  sources = [0, 1, 2].map(source => model.performance(edit rng, source, has_sysex))
-  together = model.hear(merged(sources.map(text => text[..])))
-  for source, text in sources {
-    alone = model.hear(text)
-    got = together.filter(heard => heard.source == source)
-    expect_same_meaning(
-      alone.filter(heard => not heard.is_clock),
-      got.filter(heard => not heard.is_clock),
-      has_sysex,
-    )
+  sources = players.performance(seed, has_sysex)
+  for delivery in schedule.deliveries(sources, merged(sources.map(text => text[..])), habits) {
+    Delivery { due, added, got } = delivery
+    expect (got.time, got.bytes) == (due.time, due.meant.bytes)
+    if not has_sysex { expect got.time == due.meant.time }
 
-    expect_same_meaning(
-      alone.filter(heard => heard.is_clock),
-      got.filter(heard => heard.is_clock),
-      has_sysex and source == model.resetting_source,
-    )
+    meant = due.meant.context
+    if got.is_value() { expect got.context.parameter == meant.parameter }
+    if got.controller() == 38 and meant.coarse is not none {
+      expect got.context.coarse == meant.coarse
+    }
+
+    if got.is_program() { expect got.context.bank == meant.bank }
+
+    // What is sent again is the source's own, and goes to its channel along with the event.
+    for resent in added {
+      if resent.is_selection() { continue }
+      expect (resent.time, resent.bytes[0] % 16) == (got.time, got.bytes[0] % 16)
+      if resent.is_value() {
+        expect resent.context.parameter == meant.parameter and resent.bytes[2] == meant.coarse
+      }
+    }
   }
 }
 

@@ -1,60 +1,54 @@
-// Random players and a strict receiver, written from the MIDI standard with none of the program's
-// code. A message's last data byte, modulo 3, tells which of the three sources played it.
-import random
+// A strict receiver, written from the MIDI standard with none of the program's code.
 
-// Each source keeps time with a real-time byte of its own, and only one sends System Reset.
-const clocks: [Int; 3] = [0xF8, 0xFE, 0xFA]
-pub const resetting_source = 2
+// Where receivers differ. `obeys_resets` is about Reset All Controllers and System Reset.
+pub data Habits { clears_lsb: Bool, obeys_resets: Bool = true, deselects_at_sysex: Bool = false }
 
-fn random_message(edit rng: random.Rng, source: Int, has_sysex: Bool) -> List<Int> {
-  channel = rng.below(2)
-  value = 3 * rng.below(3) + source
-  match rng.below(20) {
-    0..=5 => [0xB0 + channel, 98 + rng.below(4), [0, 1, 127][rng.below(3)]]
-    6..=11 => [0xB0 + channel, [6, 6, 38, 38, 96, 97][rng.below(6)], value]
-    12 | 13 => [0xB0 + channel, [0, 32, 7, 121][rng.below(4)], value]
-    14 => [0xC0 + channel, value]
-    15 => [0xF1, value]
-    16 if source == resetting_source => [0xFF]
-    17 if has_sysex => [0xF0] + List.filled(1 + rng.below(20), value) + [0xF7]
-    else => [0x90 + channel, 60, value]
-  }
+pub data Parameter { is_nrpn: Bool = false, msb: Int = 127, lsb: Int = 127 }
+
+// What a channel holds that gives a message its meaning. A fine value would complete `coarse`.
+pub data Context {
+  parameter: Parameter = Parameter {},
+  coarse: Int? = none,
+  bank: (Int, Int) = (0, 0),
 }
 
-// Makes a stream with omitted statuses, and with pauses and clocks between any two bytes.
-pub fn performance(edit rng: random.Rng, source: Int, has_sysex: Bool) -> Text {
-  var text = "", time = 0, running = 0
-  for _ in 0..80 {
-    message = random_message(edit rng, source, has_sysex)
-    omitted = if message[0] == running and rng.below(4) > 0 { 1 } else { 0 }
-    running = if message[0] < 0xF0 { message[0] } else { 0 }
-    for byte in message[omitted..] {
-      time += rng.below(3)
-      if rng.below(8) == 0 { text.add("{time}: {clocks[source].hex(2)}\n") }
-      text.add("{time}: {byte.hex(2)}\n")
+// A message with its status, a real-time byte, or one byte of a SysEx, and what it found in force.
+pub data Heard { time: Int, bytes: List<Int>, context: Context = Context {} }
+
+pub fn Heard.controller(self) -> Int? {
+  if @bytes[0] is 0xB0..=0xBF { @bytes[1] } else { none }
+}
+
+pub fn Heard.is_selection(self) -> Bool { @controller() is some(98..=101) }
+pub fn Heard.is_value(self) -> Bool { @controller() is some(6 | 38 | 96 | 97) }
+pub fn Heard.is_program(self) -> Bool { @bytes[0] is 0xC0..=0xCF }
+
+type Channel {
+  context: Context = Context {},
+  rpn: Parameter = Parameter {},
+  nrpn: Parameter = Parameter { is_nrpn: true },
+}
+
+fn Channel.deselect(edit self) { self = Channel { context: Context { bank: @context.bank } } }
+
+fn Channel.control(edit self, habits: Habits, number: Int, value: Int) {
+  match number {
+    0 => @context.bank = (value, if habits.clears_lsb { 0 } else { @context.bank.1 })
+    32 => @context.bank = (@context.bank.0, value)
+    6 => @context.coarse = value
+    96 | 97 => @context.coarse = none
+    98..=101 => {
+      edit selected = if number < 100 { @nrpn } else { @rpn }
+      if number % 2 == 1 { selected.msb = value } else { selected.lsb = value }
+      @context = Context { parameter: selected, bank: @context.bank }
     }
+    121 => if habits.obeys_resets { @deselect() }
+    else => {}
   }
-
-  text
-}
-
-// For a fine value, `coarse` is the meaning of the coarse value that it completes.
-pub data Heard {
-  time: Int,
-  source: Int,
-  meaning: Text,
-  coarse: Text? = none,
-  is_clock: Bool = false,
-}
-
-type Channel { controllers: Map<Int, Int> = Map(), is_nrpn: Bool = false, coarse: Text? = none }
-
-fn Channel.parameter(self) -> Text {
-  msb = if @is_nrpn { 99 } else { 101 }
-  "{msb} {@controllers.get(msb) else 127}/{@controllers.get(msb - 1) else 127}"
 }
 
 type Receiver {
+  habits: Habits,
   channels: List<Channel> = List.filled(16, Channel {}),
   status: Int? = none,
   pending: List<Int> = [],
@@ -63,8 +57,8 @@ type Receiver {
 }
 
 // Panics unless the stream is well formed.
-pub fn hear(stream: Str) -> List<Heard> {
-  var receiver = Receiver {}, previous = 0
+pub fn hear(stream: Str, habits: Habits = Habits { clears_lsb: false }) -> List<Heard> {
+  var receiver = Receiver { habits }, previous = 0
   for line in stream.lines() {
     (digits, some(bytes)) = line.cut(':') else panic("a line has no colon")
     time = digits.to_int() else panic("a time isn't a number")
@@ -80,60 +74,42 @@ pub fn hear(stream: Str) -> List<Heard> {
 }
 
 fn Receiver.read(edit self, time: Int, byte: Int) {
-  if byte == 0xFF {
-    @channels = List.filled(16, Channel {})
-    if not @is_mid_message { @status = none }
-    @heard.push(Heard { time, source: resetting_source, meaning: "reset" })
-  } else if byte >= 0xF8 {
-    if clocks.find(byte) is some(source) {
-      @heard.push(Heard { time, source, meaning: "clock", is_clock: true })
-    }
+  if byte >= 0xF8 {
+    @heard.push(Heard { time, bytes: [byte] })
+    if byte == 0xFF and @habits.obeys_resets { @channels = List.filled(16, Channel {}) }
+    if byte == 0xFF and not @is_mid_message { @status = none }
   } else if byte == 0xF7 and @status == 0xF0 {
-    @complete(time, 0xF0)
+    @complete(time, byte)
+    if @habits.deselects_at_sysex {
+      for edit channel in @channels { channel.deselect() }
+    }
   } else if byte >= 0x80 {
     if @is_mid_message { panic("a status broke into a message") }
     if byte is 0xF4 | 0xF5 | 0xF7 { panic("a status has no meaning") }
     @status = byte
     @is_mid_message = true
+    if byte == 0xF0 { @heard.push(Heard { time, bytes: [byte] }) }
     if byte == 0xF6 { @complete(time, byte) }
+  } else if @status == 0xF0 {
+    @heard.push(Heard { time, bytes: [byte] })
   } else {
     status = @status else panic("data has no status")
     @pending.push(byte)
     @is_mid_message = true
     size = if status is 0xC0..=0xDF | 0xF1 | 0xF3 { 1 } else { 2 }
-    if status != 0xF0 and @pending.size == size { @complete(time, status) }
+    if @pending.size == size { @complete(time, status) }
   }
 }
 
 fn Receiver.complete(edit self, time: Int, status: Int) {
-  bytes = replace(edit @pending, [])
+  var heard = Heard { time, bytes: [status] + replace(edit @pending, []) }
   @is_mid_message = false
-  if status >= 0xF0 { @status = none }
-  var heard = Heard { time, source: (bytes.last() else 0) % 3, meaning: "{status} {bytes}" }
-  edit channel = @channels[status % 16]
-  if status is 0xC0..=0xCF {
-    heard.meaning += " in {channel.controllers.get(0) else 0}/{channel.controllers.get(32) else 0}"
-  } else if status is 0xB0..=0xBF {
-    number = bytes[0]
-    channel.controllers[number] = bytes[1]
-    match number {
-      0 | 32 => return
-      98..=101 => {
-        channel.is_nrpn = number < 100
-        channel.coarse = none
-        return
-      }
-      6 | 38 | 96 | 97 => {
-        heard.meaning += " to {channel.parameter()}"
-        if number == 38 { heard.coarse = channel.coarse }
-        if number == 6 { channel.coarse = heard.meaning }
-        if number >= 96 { channel.coarse = none }
-      }
-      121 => channel = Channel {
-        controllers: Map.of([0, 32], bank => (bank, channel.controllers.get(bank) else 0)),
-      }
-      else => {}
-    }
+  if status >= 0xF0 {
+    @status = none
+  } else {
+    edit channel = @channels[status % 16]
+    heard.context = channel.context
+    if heard.controller() is some(number) { channel.control(@habits, number, heard.bytes[2]) }
   }
 
   @heard.push(heard)

@@ -1,0 +1,88 @@
+// Random performances, as the text of one to four sources.
+import random { Rng }
+
+type Kind =
+  | selection
+  | value
+  | reset_controllers
+  | bank
+  | program
+  | voice
+  | cue
+  | common
+  | system_reset
+  | sysex
+
+// A performance draws on only a few of each, so that its sources keep colliding, and so that what
+// is rare in one performance is common in another.
+data Style { kinds: List<Kind>, channels: List<Int>, values: List<Int> }
+
+fn pick(edit rng: Rng, choices: [Int]) -> Int { choices[rng.below(choices.size)] }
+
+fn random_style(edit rng: Rng, has_sysex: Bool) -> Style {
+  var kinds: List<Kind> = [:voice]
+  for kind in Kind.all {
+    weight = if kind is :sysex {
+      if has_sysex { 1 + rng.below(2) } else { 0 }
+    } else {
+      pick(edit rng, [0, 1, 1, 6])
+    }
+
+    kinds.grow_by(weight, kind)
+  }
+
+  Style {
+    kinds,
+    channels: List.filled_by(pick(edit rng, [1, 2, 2, 3, 16]), _ => rng.below(16)),
+    values: [0] + List.filled_by(pick(edit rng, [1, 2, 20]), _ => rng.below(128)),
+  }
+}
+
+fn random_message(edit rng: Rng, style: Style) -> List<Int> {
+  channel = pick(edit rng, style.channels)
+  first = pick(edit rng, style.values)
+  value = pick(edit rng, style.values)
+  match style.kinds[rng.below(style.kinds.size)] {
+    :selection => [0xB0 + channel, 98 + rng.below(4), pick(edit rng, [0, 1, 127])]
+    :value => [0xB0 + channel, pick(edit rng, [6, 6, 38, 38, 96, 97]), value]
+    :reset_controllers => [0xB0 + channel, 121, value]
+    :bank => [0xB0 + channel, pick(edit rng, [0, 32]), value]
+    :program => [0xC0 + channel, value]
+    :voice => match pick(edit rng, [0x80, 0x90, 0x90, 0xA0, 0xB0, 0xD0, 0xE0]) {
+      0xB0 => [0xB0 + channel, rng.below(128), value]
+      0xD0 => [0xD0 + channel, value]
+      status => [status + channel, first, value]
+    }
+    :cue => if rng.below(2) == 0 { [0xF2, first, value] } else { [0xF3, value] }
+    :common => if rng.below(2) == 0 { [0xF1, value] } else { [0xF6] }
+    :system_reset => [0xFF]
+    :sysex => [0xF0] + List.filled_by(rng.below(21), _ => rng.below(128)) + [0xF7]
+  }
+}
+
+// Makes a stream with omitted statuses, and with pauses and real-time bytes between any two bytes.
+fn play(edit rng: Rng, style: Style) -> Text {
+  var text = "", time = 0, running = 0
+  for _ in 0..80 {
+    message = random_message(edit rng, style)
+    omitted = if message[0] == running and rng.below(4) > 0 { 1 } else { 0 }
+    running = if message[0] < 0xF0 { message[0] } else { 0 }
+    for at, byte in message[omitted..] {
+      time += rng.below(3)
+      if rng.below(8) == 0 { text.add("{time}: {(0xF8 + rng.below(7)).hex(2)}\n") }
+      if at > 0 and style.kinds.has(:system_reset) and rng.below(60) == 0 {
+        text.add("{time}: FF\n")
+      }
+
+      text.add("{time}: {byte.hex(2)}\n")
+    }
+  }
+
+  text
+}
+
+pub fn performance(seed: u64, has_sysex: Bool) -> List<Text> {
+  var rng = random.new(seed)
+  style = random_style(edit rng, has_sysex)
+  List.filled_by(pick(edit rng, [1, 2, 3, 3, 3, 4]), _ => play(edit rng, style))
+}

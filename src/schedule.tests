@@ -1,0 +1,72 @@
+// When each source's events are due, worked out slowly from README.md and NOTES.md with none of the
+// program's code, and what a receiver of the merged stream got for each.
+import ./model { Habits, Heard }
+
+// `meant` is what a receiver would have heard from that source alone.
+pub data Due { time: Int, source: Int, meant: Heard }
+
+fn is_clock(event: Due) -> Bool { event.meant.bytes[0] is 0xF8..=0xFE }
+fn holds_clocks(event: Due) -> Bool { event.meant.bytes[0] is 0xF2 | 0xF3 | 0xFF }
+
+// Finds what may go next among the waiting events, which are in the order that they arrived.
+fn find_next(waiting: [Due], sysex_source: Int?) -> Int? {
+  holder = sysex_source else return if waiting.is_empty() { none } else { 0 }
+  if waiting.find_where(event => event.source == holder) is some(at) { return at }
+  var held = Set<Int>()
+  for at, event in waiting {
+    if holds_clocks(event) { held.add(event.source) }
+    if is_clock(event) and not held.has(event.source) { return at }
+  }
+
+  none
+}
+
+fn schedule(sources: [Text], habits: Habits) -> List<Due> {
+  var arrivals = List<Due>()
+  for source, text in sources {
+    for meant in model.hear(text, habits) { arrivals.push(Due { time: meant.time, source, meant }) }
+  }
+
+  var waiting = List<Due>(), sent = List<Due>(), sysex_source: Int? = none
+  for arrival in arrivals.sorted_by(each => each.time) {
+    waiting.push(arrival)
+    while find_next(waiting, sysex_source) is some(at) {
+      event = waiting.remove(at)
+      if event.meant.bytes == [0xF0] { sysex_source = event.source }
+      if event.meant.bytes == [0xF7] { sysex_source = none }
+      sent.push(Due { ..event, time: arrival.time })
+    }
+  }
+
+  if not waiting.is_empty() { panic("an event is never due") }
+  sent
+}
+
+// `added` is what the merged stream has just ahead of the event, for its sake.
+pub data Delivery { due: Due, added: List<Heard>, got: Heard }
+
+// Whether the merger may put `heard` ahead of the event that is due.
+fn may_add(heard: Heard, meant: Heard) -> Bool {
+  heard.is_selection()
+    or (heard.controller() == 6 and meant.controller() == 38)
+    or (heard.controller() is some(0 | 32) and meant.is_program())
+}
+
+// Pairs each event that is due, apart from selections, with the next one in the merged stream.
+// A source means its own resets to be obeyed, whatever the real receiver does.
+pub fn deliveries(sources: [Text], stream: Str, habits: Habits) -> List<Delivery> {
+  var heard = Deque.of(model.hear(stream, habits)), found = List<Delivery>()
+  for due in schedule(sources, Habits { clears_lsb: habits.clears_lsb }) {
+    if due.meant.is_selection() { continue }
+    var added = List<Heard>()
+    while heard.first() is some(next) and may_add(next, due.meant) {
+      added.push(next)
+      heard.pop_front()
+    }
+
+    found.push(Delivery { due, added, got: heard.pop_front() else panic("an event was lost") })
+  }
+
+  if not heard.all(extra => extra.is_selection()) { panic("an event was made up") }
+  found
+}
