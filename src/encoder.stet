@@ -19,6 +19,19 @@ pub fn Encoder.accepts(self, event: Event) -> Bool {
 pub fn Encoder.write(edit self, event: Event, edit bytes: List<u8>) {
   require @accepts(event)
 
+  // It only adds bytes, and adds no status that is running.
+  claim (old bytes).is_prefix_of(bytes)
+  claim bytes.size - old bytes.size
+    == if event is :message(message) {
+      midi.data_size(message.status) + if old @running == message.status { 0 } else { 1 }
+    } else {
+      1
+    }
+
+  // A channel message's status runs on through any real-time byte but System Reset.
+  claim if event is :message(message) and message.status <= 0xEF { @running == message.status }
+  claim if event is :real_time(0xF8..=0xFE) { self == old self }
+
   match event {
     :message(message) => @write_message(message, edit bytes)
     :real_time(byte) => {

@@ -1,5 +1,5 @@
 import ./helpers { merged }
-import ./model { Habits }
+import ./model { Habits, Parameter }
 import ./players
 import ./schedule { Delivery }
 
@@ -58,6 +58,57 @@ test "each event goes out just when it is due, and means what it would from its 
       if resent.is_value() {
         expect resent.context.parameter == meant.parameter and resent.bytes[2] == meant.coarse
       }
+    }
+  }
+}
+
+test "no status byte could have been left out" (seed: u64, has_sysex: Bool) {
+  stream = merged(players.performance(seed, has_sysex).map(text => text[..]))
+  expect model.hear(stream).filter(heard => heard.repeats_status) == []
+}
+
+test "a selection is sent whole, only for a value or to deselect, and only if some receiver lacks it" (
+  seed: u64,
+  has_sysex: Bool,
+) {
+  stream = merged(players.performance(seed, has_sysex).map(text => text[..]))
+  hearings = Habits.all().map(habits => model.hear(stream, habits))
+  heard = hearings[0]
+  var at = 0
+  while at < heard.size {
+    if heard[at].is_selection() {
+      (msb, lsb) = (heard[at].bytes, heard[at + 1].bytes)
+      expect msb[1] is 99 | 101 and lsb[..2] == [msb[0], msb[1] - 1]
+      selected = Parameter { is_nrpn: msb[1] == 99, msb: msb[2], lsb: lsb[2] }
+      expect selected == Parameter {}
+        or (heard[at + 2].is_value() and heard[at + 2].bytes[0] == msb[0])
+      expect hearings.any(each => each[at].context.parameter != selected)
+      at += 1
+    }
+
+    at += 1
+  }
+}
+
+test "a coarse value or a bank is sent again only if some receiver lacks it, and only once" (
+  seed: u64,
+  has_sysex: Bool,
+) {
+  sources = players.performance(seed, has_sysex)
+  stream = merged(sources.map(text => text[..]))
+  hearings = Habits.all().map(habits => schedule.deliveries(sources, stream, habits))
+  for at, delivery in hearings[0] {
+    first = delivery.added.find_where(heard => not heard.is_selection()) else continue
+    if delivery.got.is_program() {
+      expect delivery.added.size == first + 2
+      expect hearings.any(
+        each => each[at].added[first].context.bank != each[at].due.meant.context.bank
+      )
+    } else {
+      expect delivery.added.size == first + 1
+      expect hearings.any(
+        each => each[at].added[first].context.coarse != each[at].due.meant.context.coarse
+      )
     }
   }
 }

@@ -3,6 +3,14 @@
 // Where receivers differ. `obeys_resets` is about Reset All Controllers and System Reset.
 pub data Habits { clears_lsb: Bool, obeys_resets: Bool = true, deselects_at_sysex: Bool = false }
 
+pub fn Habits.all() -> List<Habits> {
+  List.filled_by(8, n => Habits {
+    clears_lsb: n % 2 == 1,
+    obeys_resets: n / 2 % 2 == 1,
+    deselects_at_sysex: n / 4 == 1,
+  })
+}
+
 pub data Parameter { is_nrpn: Bool = false, msb: Int = 127, lsb: Int = 127 }
 
 // What a channel holds that gives a message its meaning. A fine value would complete `coarse`.
@@ -13,7 +21,13 @@ pub data Context {
 }
 
 // A message with its status, a real-time byte, or one byte of a SysEx, and what it found in force.
-pub data Heard { time: Int, bytes: List<Int>, context: Context = Context {} }
+// `repeats_status` says that its status byte was given though it was already running.
+pub data Heard {
+  time: Int,
+  bytes: List<Int>,
+  context: Context = Context {},
+  repeats_status: Bool = false,
+}
 
 pub fn Heard.controller(self) -> Int? {
   if @bytes[0] is 0xB0..=0xBF { @bytes[1] } else { none }
@@ -53,6 +67,7 @@ type Receiver {
   status: Int? = none,
   pending: List<Int> = [],
   is_mid_message: Bool = false,
+  repeats_status: Bool = false,
   heard: List<Heard> = [],
 }
 
@@ -86,6 +101,7 @@ fn Receiver.read(edit self, time: Int, byte: Int) {
   } else if byte >= 0x80 {
     if @is_mid_message { panic("a status broke into a message") }
     if byte is 0xF4 | 0xF5 | 0xF7 { panic("a status has no meaning") }
+    @repeats_status = @status == byte
     @status = byte
     @is_mid_message = true
     if byte == 0xF0 { @heard.push(Heard { time, bytes: [byte] }) }
@@ -103,6 +119,7 @@ fn Receiver.read(edit self, time: Int, byte: Int) {
 
 fn Receiver.complete(edit self, time: Int, status: Int) {
   var heard = Heard { time, bytes: [status] + replace(edit @pending, []) }
+  heard.repeats_status = replace(edit @repeats_status, false)
   @is_mid_message = false
   if status >= 0xF0 {
     @status = none
