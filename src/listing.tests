@@ -1,7 +1,10 @@
-import ./helpers { recording_of }
+import ./helpers { merged, recording_of }
+import ./model { Habits, Heard }
+import ./players
+import ./schedule { Delivery }
 
-fn listed(sources: [Str]) -> Text {
-  var listing = Listing.new(["keyboard", "pâds"])
+fn listed(sources: [Str], names: [Text] = ["keyboard", "pâds"]) -> Text {
+  var listing = Listing.new(names)
   merger.merge(sources.map(text => recording_of(text)), turn => listing.add(turn))
   listing.text
 }
@@ -41,4 +44,107 @@ test "each row names its source and channel, and says what the merger did" {
            3.000  keyboard  16  program 3  [waited 0.75 ms, bank resent]
 
     """
+}
+
+// The rest tells the story of a merged stream from what the model receiver heard in it.
+
+fn key_heard(key: Int) -> Text {
+  name = "C C# D D# E F F# G G# A A# B".words().list()[key % 12]
+  "{name}{key / 12 - 1} ({key})"
+}
+
+fn control_heard(delivery: Delivery) -> Text {
+  got = delivery.got
+  (number, value) = (got.bytes[1], got.bytes[2])
+  parameter = got.context.parameter
+  if number == 121 { return "reset all controllers" }
+  if not got.is_value() { return "controller {number} = {value}" }
+  if parameter == model.Parameter {} {
+    return "controller {number} = {value}, with no parameter selected"
+  }
+
+  var text = "{if parameter.is_nrpn { "NRPN" } else { "RPN" }} {parameter.msb}/{parameter.lsb}"
+  if not parameter.is_nrpn and parameter.msb == 0 and parameter.lsb < 7 {
+    text += " ({rpn_names[parameter.lsb]})"
+  }
+
+  text += match number {
+    6 => " coarse {value}"
+    38 => " fine {value}"
+    96 => " increment"
+    else => " decrement"
+  }
+
+  if number == 38
+      and delivery.due.meant.context.coarse is not none
+      and got.context.coarse is some(coarse) {
+    text += ", making {coarse * 128 + value}"
+  }
+
+  text
+}
+
+fn event_heard(delivery: Delivery) -> Text? {
+  match delivery.got.bytes {
+    [0x80..=0x8F, key, velocity] => "note off {key_heard(key)}, velocity {velocity}"
+    [0x90..=0x9F, key, 0] => "note off {key_heard(key)}"
+    [0x90..=0x9F, key, velocity] => "note on {key_heard(key)}, velocity {velocity}"
+    [0xA0..=0xAF, key, pressure] => "key pressure {key_heard(key)} = {pressure}"
+    [0xB0..=0xBF, _, _] => control_heard(delivery)
+    [0xC0..=0xCF, program] => "program {program}"
+    [0xD0..=0xDF, pressure] => "channel pressure {pressure}"
+    [0xE0..=0xEF, low, high] => "pitch bend {(high - 64) * 128 + low}"
+    [0xF2, low, high] => "song position {high * 128 + low}"
+    [0xF3, song] => "song select {song}"
+    [0xF6] => "tune request"
+    [0xFA] => "start"
+    [0xFB] => "continue"
+    [0xFC] => "stop"
+    [0xFF] => "system reset"
+    else => none
+  }
+}
+
+fn remarks_heard(delivery: Delivery) -> Text {
+  Delivery { due, added, got, follows_deselection } = delivery
+  var said = List<Text>()
+  if got.time > due.meant.time { said.push("waited {got.time - due.meant.time} ms") }
+  was_deselected = follows_deselection and got.context.parameter == model.Parameter {}
+  if got.is_value()
+      and not was_deselected
+      and added.any(heard => heard.is_selection() and heard.bytes[0] == got.bytes[0]) {
+    said.push("selection sent")
+  }
+
+  if added.any(heard => heard.is_value()) { said.push("coarse value resent") }
+  if added.any(heard => heard.controller() == 0) { said.push("bank resent") }
+  if said.is_empty() { "" } else { "[{said.join(", ")}]" }
+}
+
+test "the list tells the same story as the stream" (seed: u64, has_sysex: Bool) {
+  sources = players.performance(seed, has_sysex)
+  texts = sources.map(text => text[..])
+  names: List<Text> = ["a", "b", "c", "d"]
+  var story = List<Text>(), sysex = List<Heard>()
+  for delivery in schedule.deliveries(sources, merged(texts), Habits { clears_lsb: false }) {
+    got = delivery.got
+    status = got.bytes[0]
+    if status == 0xF0 { sysex.clear() }
+    if status < 0x80 or status is 0xF0 | 0xF7 { sysex.push(got) }
+    told: Text? = if status == 0xF7 {
+      "SysEx of {sysex.size} bytes, begun at {sysex[0].time} ms"
+    } else {
+      event_heard(delivery)
+    }
+
+    event = told else continue
+    channel = if status < 0xF0 { "{status % 16 + 1}" } else { "" }
+    story.push(
+      "{got.time}.000 {names[delivery.due.source]} {channel} {event} {remarks_heard(delivery)}"
+    )
+  }
+
+  rows = listed(texts, names).lines()[1..]
+  expect rows.size == story.size
+  for at, row in rows { expect row.words().list() == story[at].words().list() }
 }

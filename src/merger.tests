@@ -39,7 +39,7 @@ test "each event goes out just when it is due, and means what it would from its 
 ) {
   sources = players.performance(seed, has_sysex)
   for delivery in schedule.deliveries(sources, merged(sources.map(text => text[..])), habits) {
-    Delivery { due, added, got } = delivery
+    Delivery { due, added, got, .. } = delivery
     expect (got.time, got.bytes) == (due.time, due.meant.bytes)
     if not has_sysex { expect got.time == due.meant.time }
 

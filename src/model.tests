@@ -27,6 +27,7 @@ pub data Heard {
   bytes: List<Int>,
   context: Context = Context {},
   repeats_status: Bool = false,
+  deselects: Bool = false,
 }
 
 pub fn Heard.controller(self) -> Int? {
@@ -127,6 +128,7 @@ fn Receiver.complete(edit self, time: Int, status: Int) {
     edit channel = @channels[status % 16]
     heard.context = channel.context
     if heard.controller() is some(number) { channel.control(@habits, number, heard.bytes[2]) }
+    heard.deselects = heard.is_selection() and channel.context.parameter == Parameter {}
   }
 
   @heard.push(heard)

@@ -42,8 +42,9 @@ fn schedule(sources: [Text], habits: Habits) -> List<Due> {
   sent
 }
 
-// `added` is what the merged stream has just ahead of the event, for its sake.
-pub data Delivery { due: Due, added: List<Heard>, got: Heard }
+// `added` is what the merged stream has just ahead of the event. That is for the event's sake,
+// unless it `follows_deselection` by some source, on its channel.
+pub data Delivery { due: Due, added: List<Heard>, got: Heard, follows_deselection: Bool }
 
 // Whether the merger may put `heard` ahead of the event that is due.
 fn may_add(heard: Heard, meant: Heard) -> Bool {
@@ -55,8 +56,11 @@ fn may_add(heard: Heard, meant: Heard) -> Bool {
 // Pairs each event that is due, apart from selections, with the next one in the merged stream.
 // A source means its own resets to be obeyed, whatever the real receiver does.
 pub fn deliveries(sources: [Text], stream: Str, habits: Habits) -> List<Delivery> {
-  var heard = Deque.of(model.hear(stream, habits)), found = List<Delivery>()
+  var heard = Deque.of(model.hear(stream, habits))
+  var found = List<Delivery>()
+  var deselected = Set<Int>()
   for due in schedule(sources, Habits { clears_lsb: habits.clears_lsb }) {
+    if due.meant.deselects { deselected.add(due.meant.bytes[0]) }
     if due.meant.is_selection() { continue }
     var added = List<Heard>()
     while heard.first() is some(next) and may_add(next, due.meant) {
@@ -64,7 +68,9 @@ pub fn deliveries(sources: [Text], stream: Str, habits: Habits) -> List<Delivery
       heard.pop_front()
     }
 
-    found.push(Delivery { due, added, got: heard.pop_front() else panic("an event was lost") })
+    got = heard.pop_front() else panic("an event was lost")
+    found.push(Delivery { due, added, got, follows_deselection: deselected.has(got.bytes[0]) })
+    deselected.clear()
   }
 
   if not heard.all(extra => extra.is_selection()) { panic("an event was made up") }
