@@ -104,6 +104,13 @@ pub fn Output.forward(edit self, edit own: Selection, control: Control) -> List<
   // Anything but a selection is passed on, and a value goes last.
   claim if is_value(control) { result.last() == control }
   claim if not is_value(control) and not is_selection(control) { result == [control] }
+  claim if is_selection(control) {
+    every sent in result { is_selection(sent) }
+  }
+
+  claim if is_value(control) {
+    every sent in result { is_selection(sent) or is_value(sent) }
+  }
 
   // Every value that is sent reaches the parameter that this source selected.
   claim every real: Receiver {
@@ -177,7 +184,7 @@ fn Output.select(edit self, parameter: Parameter, edit sent: List<Control>) {
 }
 
 // The receiver that this source would have, if it had one to itself.
-spec fn alone(own: Selection) -> Receiver {
+pub spec fn alone(own: Selection) -> Receiver {
   Receiver {
     obeys_reset: true,
     is_nrpn: own.kind is :nrpn,
@@ -189,7 +196,7 @@ spec fn alone(own: Selection) -> Receiver {
   }
 }
 
-spec fn is_true_of(output: Output, real: Receiver) -> Bool {
+pub spec fn is_true_of(output: Output, real: Receiver) -> Bool {
   has_parameter = if output.parameter is some(known) {
     target(real)
       == Target { is_nrpn: known.kind is :nrpn, msb: known.number.msb, lsb: known.number.lsb }

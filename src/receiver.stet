@@ -1,6 +1,6 @@
-// A model of one channel of a MIDI receiver, for claims. It's written from the MIDI standard, and
+// A model of a MIDI receiver, for claims. It's written from the MIDI standard, and
 // shares nothing with the code that it judges.
-import ./midi { Control }
+import ./midi { Control, Event }
 
 // `coarse` is the data entry MSB that an LSB would complete. MIDI recommends that Reset All
 // Controllers deselects the parameter, but not every receiver does that.
@@ -66,4 +66,85 @@ pub spec fn hear_bank(before: BankSelect, control: Control) -> BankSelect {
 pub spec fn hear_banks(before: BankSelect, controls: [Control]) -> BankSelect {
   last = controls.last() else return before
   hear_bank(hear_banks(before, controls[..controls.size - 1]), last)
+}
+
+// Where receivers differ. `heeds` says, for each System Reset or SysEx in turn, whether the
+// receiver takes it as a reset. A SysEx that also resets the bank isn't modeled.
+pub spec data Habits { obeys_reset: Bool, clears_lsb: Bool, heeds: List<Bool> }
+
+// One channel of a receiver that hears whole streams, with the resets that it has yet to heed.
+pub spec data State { parameters: Receiver, bank: BankSelect, heeds: List<Bool> = [] }
+
+pub spec fn power_up(habits: Habits) -> State {
+  State {
+    parameters: Receiver { obeys_reset: habits.obeys_reset },
+    bank: BankSelect { clears_lsb: habits.clears_lsb },
+    heeds: habits.heeds,
+  }
+}
+
+pub spec fn control_on(channel: Int, event: Event) -> Control? {
+  if event is :message(message) and message.status == 0xB0 + channel {
+    Control { number: message.first, value: message.second }
+  } else {
+    none
+  }
+}
+
+pub spec fn is_program_on(channel: Int, event: Event) -> Bool {
+  event is :message(message) and message.status == 0xC0 + channel
+}
+
+pub spec fn hear_event(before: State, channel: Int, event: Event) -> State {
+  if control_on(channel, event) is some(control) {
+    return State {
+      ..before,
+      parameters: hear(before.parameters, control),
+      bank: hear_bank(before.bank, control),
+    }
+  }
+
+  if event is not :real_time(0xFF) | :sysex_end or before.heeds.size == 0 { return before }
+  heeds = before.heeds[1..]
+  if not before.heeds[0] { return State { ..before, heeds } }
+  State {
+    parameters: Receiver { obeys_reset: before.parameters.obeys_reset },
+    bank: if event is :sysex_end {
+      before.bank
+    } else {
+      BankSelect { clears_lsb: before.bank.clears_lsb }
+    },
+    heeds,
+  }
+}
+
+pub spec fn hear_events(before: State, channel: Int, events: [Event]) -> State {
+  claim result.bank.clears_lsb == before.bank.clears_lsb
+
+  last = events.last() else return before
+  hear_event(hear_events(before, channel, events[..events.size - 1]), channel, last)
+}
+
+// What a channel holds after the merged stream.
+pub spec fn real(habits: Habits, channel: Int, stream: [Event]) -> State {
+  hear_events(power_up(habits), channel, stream)
+}
+
+// What a source means a channel to hold: it has the receiver to itself, its resets are obeyed, and
+// its SysExes change nothing.
+pub spec fn meant(clears_lsb: Bool, channel: Int, played: [Event]) -> State {
+  last = played.last() else return at_rest(clears_lsb)
+  hear_meant(meant(clears_lsb, channel, played[..played.size - 1]), channel, last)
+}
+
+pub spec fn hear_meant(before: State, channel: Int, event: Event) -> State {
+  if event is :real_time(0xFF) {
+    at_rest(before.bank.clears_lsb)
+  } else {
+    hear_event(before, channel, event)
+  }
+}
+
+pub spec fn at_rest(clears_lsb: Bool) -> State {
+  power_up(Habits { obeys_reset: true, clears_lsb, heeds: [] })
 }

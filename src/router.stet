@@ -1,33 +1,144 @@
 // Keeps what each source has selected on each channel, and what the merged stream has.
+part proofs/router
+
 import ./banks { Bank }
-import ./midi { Event, Message }
+import ./midi { Channel, Control, Event, Message }
 import ./parameters { Selection }
+import ./receiver {
+  Habits, State, control_on, hear_event, hear_events, hear_meant, is_bank_select, is_program_on,
+  is_selection, is_value, meant, real, target,
+}
 
 type SourceChannel { selection: Selection = Selection.new(), bank: Bank = Bank.new() }
-type Source { channels: [SourceChannel; 16] = [SourceChannel {}; 16] }
+
+type Source {
+  channels: [SourceChannel; 16] = [SourceChannel {}; 16],
+  played: ProofOnly<List<Event>> = proof_only([]),
+}
+  claim every channel in 0..16 {
+    every clears_lsb: Bool {
+      @channels[channel].alone(clears_lsb) == meant(clears_lsb, channel, @played)
+    }
+  }
 
 type OutputChannel {
   parameters: parameters.Output = parameters.Output.new(),
   banks: banks.Output = banks.Output.new(),
 }
 
-pub type Router { sources: List<Source>, outputs: [OutputChannel; 16] = [OutputChannel {}; 16] }
+// `stream` is all that `route` has returned.
+pub type Router {
+  sources: List<Source>,
+  outputs: [OutputChannel; 16] = [OutputChannel {}; 16],
+  pub readonly stream: ProofOnly<List<Event>> = proof_only([]),
+}
+  claim every channel in 0..16 {
+    every habits: Habits { @outputs[channel].is_true_of(real(habits, channel, @stream)) }
+  }
+
+pub spec fn Router.source_count(self) -> Int { @sources.size }
+
+// All that `route` has been given from the source.
+pub spec fn Router.played(self, source: Int) -> [Event] {
+  if @sources.get(source) is some(own) { own.played } else { [] }
+}
 
 pub fn Router.new(source_count: Size) -> Router {
+  claim result.source_count() == source_count and result.stream.size == 0
+  claim every source in 0..source_count { result.played(source).size == 0 }
+
   Router { sources: List.filled(source_count, Source {}) }
 }
 
 // Returns the events that give a source's event its own meaning in the merged stream. Call it in
 // the order that events go out, which isn't always the order that they arrive in.
 pub fn Router.route(edit self, source: Size, event: Event) -> List<Event> {
+  claim passes_on(event, result)
+
+  // On every channel of every receiver, whatever was sent before and by whichever source, the event
+  // means what it would if the receiver had heard only this source.
+  claim every channel in 0..16 {
+    every habits: Habits {
+      keeps_meaning(
+        channel,
+        event,
+        result,
+        real(habits, channel, old @stream),
+        meant(habits.clears_lsb, channel, (old self).played(source)),
+      )
+    }
+  }
+
+  claim @stream == old @stream + result and @source_count() == (old self).source_count()
+  claim every each in 0..@source_count() {
+    @played(each) == (old self).played(each) + if each == source { [event] } else { [] }
+  }
+
+  edit own = @sources[source]
+  sent = forward(edit @outputs, edit own.channels, event)
+  own.played = proof_only(own.played + [event])
+  proof hears_in_parts(@stream, sent)
+  @stream = proof_only(@stream + sent)
+  sent
+}
+
+// Returns the source's selection on the event's channel, if the event is a control change.
+pub fn Router.selection_for(self, source: Size, event: Event) -> Selection? {
+  claim every channel in 0..16 {
+    if control_on(channel, event) is not none {
+      result is some(selection)
+        and parameters.alone(selection) == meant(false, channel, @played(source)).parameters
+    }
+  }
+
+  :message(message) = event else return none
+  if message.control() is none { return none }
+  @sources[source].channels[message.channel()].selection
+}
+
+fn forward(
+  edit outputs: [OutputChannel; 16],
+  edit own: [SourceChannel; 16],
+  event: Event,
+) -> List<Event> {
+  claim passes_on(event, result)
+  claim every channel in 0..16 {
+    every clears_lsb: Bool {
+      own[channel].alone(clears_lsb)
+        == hear_meant((old own)[channel].alone(clears_lsb), channel, event)
+    }
+  }
+
+  claim every channel in 0..16 {
+    every before: State {
+      if (old outputs)[channel].is_true_of(before) {
+        outputs[channel].is_true_of(hear_events(before, channel, result))
+      }
+    }
+  }
+
+  claim every channel in 0..16 {
+    every before: State {
+      if (old outputs)[channel].is_true_of(before) {
+        keeps_meaning(
+          channel,
+          event,
+          result,
+          before,
+          (old own)[channel].alone(before.bank.clears_lsb),
+        )
+      }
+    }
+  }
+
   match event {
     :message(message) => if midi.can_run(message.status) {
-      edit own = @sources[source].channels[message.channel()]
-      return @outputs[message.channel()].forward(edit own, message).map(sent => Event.message(sent))
+      channel = message.channel()
+      return outputs[channel].forward(edit own[channel], message)
     }
     :real_time(byte) => if byte == midi.system_reset {
-      @sources[source] = Source {}
-      for edit output in @outputs {
+      own = [SourceChannel {}; 16]
+      for edit output in outputs {
         output.parameters.doubt()
         output.banks.doubt()
       }
@@ -35,27 +146,106 @@ pub fn Router.route(edit self, source: Size, event: Event) -> List<Event> {
 
     // A SysEx may be a reset, as General MIDI System On is. Banks are left alone, since sending one
     // again would undo a reset that its own source meant.
-    :sysex_end => for edit output in @outputs { output.parameters.doubt() }
+    :sysex_end => for edit output in outputs { output.parameters.doubt() }
     :sysex_start | :sysex_data(_) => {}
   }
 
   [event]
 }
 
-// Returns the source's selection on the event's channel, if the event is a control change.
-pub fn Router.selection_for(self, source: Size, event: Event) -> Selection? {
-  :message(message) = event else return none
-  if message.control() is none { return none }
-  @sources[source].channels[message.channel()].selection
-}
-
-fn OutputChannel.forward(edit self, edit own: SourceChannel, message: Message) -> List<Message> {
-  channel = message.channel()
-  if message.is_program_change() {
-    return @banks.restore(own.bank).map(sent => sent.on(channel)) + [message]
+fn OutputChannel.forward(edit self, edit own: SourceChannel, message: Message) -> List<Event> {
+  require midi.can_run(message.status)
+  spec on = Int(message.status) % 16
+  claim passes_on(:message(message), result)
+  claim every clears_lsb: Bool {
+    own.alone(clears_lsb) == hear_event((old own).alone(clears_lsb), on, :message(message))
   }
 
-  control = message.control() else return [message]
+  claim every before: State {
+    if (old self).is_true_of(before) { @is_true_of(hear_events(before, on, result)) }
+  }
+
+  claim every before: State {
+    if (old self).is_true_of(before) {
+      keeps_meaning(on, :message(message), result, before, (old own).alone(before.bank.clears_lsb))
+    }
+  }
+
+  claim every other in 0..16 {
+    every before: State {
+      if other != on { hear_events(before, other, result) == before }
+    }
+  }
+
+  channel = message.channel()
+  if message.is_program_change() {
+    return events_on(channel, @banks.restore(own.bank)) + [Event.message(message)]
+  }
+
+  control = message.control() else return [Event.message(message)]
   @banks.follow(edit own.bank, control)
-  @parameters.forward(edit own.selection, control).map(sent => sent.on(channel))
+  events_on(channel, @parameters.forward(edit own.selection, control))
+}
+
+fn events_on(channel: Channel, controls: [Control]) -> List<Event> {
+  controls.map(control => Event.message(control.on(channel)))
+}
+
+// The event goes last, unless it's a selection. Only selections and, on the event's own channel,
+// a fine value's coarse value or a program's bank go ahead of it.
+pub spec fn passes_on(event: Event, sent: [Event]) -> Bool {
+  :message(message) = event else return sent == [event]
+  channel = Int(message.status) % 16
+  if control_on(channel, event) is some(given) and is_selection(given) {
+    return every each in sent {
+      control_on(channel, each) is some(added) and is_selection(added)
+    }
+  }
+
+  sent.last() == event and every each in sent[..sent.size - 1] {
+    control_on(channel, each) is some(added)
+      and if control_on(channel, event) is some(given) {
+        is_value(given) and (is_selection(added) or (given.number == 38 and added.number == 6))
+      } else {
+        is_program_on(channel, event) and is_bank_select(added)
+      }
+  }
+}
+
+// What is `sent` for the event does to a channel that holds `before` what the event would do to one
+// that holds `own`. A value that goes ahead of the event can only be `own`'s coarse value.
+pub spec fn keeps_meaning(
+  channel: Int,
+  event: Event,
+  sent: [Event],
+  before: State,
+  own: State,
+) -> Bool {
+  after = hear_events(before, channel, sent)
+  reaches_parameter = every at, each in sent {
+    if control_on(channel, each) is some(control) and is_value(control) {
+      target(hear_events(before, channel, sent[..at]).parameters) == target(own.parameters)
+        and (at == sent.size - 1 or own.parameters.coarse == Int(control.value))
+    }
+  }
+
+  completes_coarse = if control_on(channel, event) is some(given)
+      and given.number == 38
+      and own.parameters.coarse is not none {
+    after.parameters.coarse == own.parameters.coarse
+  } else {
+    true
+  }
+
+  reaches_parameter
+    and completes_coarse
+    and (not is_program_on(channel, event) or after.bank == own.bank)
+}
+
+spec fn SourceChannel.alone(self, clears_lsb: Bool) -> State {
+  State { parameters: parameters.alone(@selection), bank: banks.alone(@bank, clears_lsb) }
+}
+
+spec fn OutputChannel.is_true_of(self, state: State) -> Bool {
+  parameters.is_true_of(@parameters, state.parameters) and banks.is_true_of(@banks, state.bank)
 }
