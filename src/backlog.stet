@@ -1,17 +1,38 @@
 // One source's events that are waiting for the output. They leave in order, except that a clock may
 // pass ordinary messages. A clock here is any real-time byte but System Reset.
 import ./midi { Event }
+import ./order { is_clock, is_timing, same_order, timing, unblocked_clock }
 import ./recording { Timed }
 
 // `behind` starts at the first event that a clock mustn't pass, so finding that takes no search.
 pub type Backlog { ahead: Deque<Timed> = Deque(), behind: Deque<Timed> = Deque() }
+  claim every each in @ahead.items() { not is_timing(each.event) }
+  claim if @behind.items().first() is some(first) { is_timing(first.event) }
 
-pub fn Backlog.new() -> Backlog { Backlog {} }
+// The oldest comes first.
+pub spec fn Backlog.events(self) -> [Timed] {
+  claim timing(result) == timing(@behind.items())
+  claim timing(result).first() == @behind.items().first()
+
+  @ahead.items() + @behind.items()
+}
+
+pub fn Backlog.new() -> Backlog {
+  claim result.events().size == 0
+
+  Backlog {}
+}
 
 // Whether the event may pass all that is waiting here, and go into another source's SysEx.
-pub fn Backlog.lets_pass(self, event: Event) -> Bool { can_interrupt(event) and @behind.is_empty() }
+pub fn Backlog.lets_pass(self, event: Event) -> Bool {
+  claim result == (is_clock(event) and timing(@events()).size == 0)
+
+  can_interrupt(event) and @behind.is_empty()
+}
 
 pub fn Backlog.push(edit self, timed: Timed) {
+  claim @events() == (old self).events() + [timed]
+
   if @behind.is_empty() and not is_barrier(timed.event) {
     @ahead.push_back(timed)
   } else {
@@ -19,23 +40,54 @@ pub fn Backlog.push(edit self, timed: Timed) {
   }
 }
 
-pub fn Backlog.first(self) -> Timed? { @ahead.first() else @behind.first() }
+pub fn Backlog.first(self) -> Timed? {
+  claim result == @events().first()
 
-pub fn Backlog.pop(edit self) -> Timed? { @ahead.pop_front() else @pop_barrier() }
+  @ahead.first() else @behind.first()
+}
+
+pub fn Backlog.pop(edit self) -> Timed? {
+  claim result == (old self).events().first()
+  claim (old self).events() == if result is some(first) { [first] + @events() } else { @events() }
+
+  @ahead.pop_front() else @pop_barrier()
+}
 
 // Returns a clock that had to wait, and now has only ordinary messages ahead of it.
 pub fn Backlog.free_clock(self) -> Timed? {
+  claim result == unblocked_clock(@events())
+
   barrier = try @behind.first()
   if can_interrupt(barrier.event) { barrier } else { none }
 }
 
 pub fn Backlog.pop_free_clock(edit self) -> Timed? {
-  if @free_clock() is none { none } else { @pop_barrier() }
+  claim result == unblocked_clock((old self).events())
+  claim if result is some(clock) {
+    same_order([clock] + @events(), (old self).events())
+  } else {
+    @events() == (old self).events()
+  }
+
+  if @free_clock() is none { return none }
+  proof order.clock_may_pass(@ahead.items(), @behind.items())
+  @pop_barrier()
 }
 
 fn Backlog.pop_barrier(edit self) -> Timed? {
+  claim result == (old @behind).items().first()
+  claim @events()
+    == if result is none {
+      (old self).events()
+    } else {
+      (old @ahead).items() + (old @behind).items()[1..]
+    }
+
   barrier = try @behind.pop_front()
   while @behind.first() is some(next) and not is_barrier(next.event) {
+    invariant @ahead.items() + @behind.items() == (old @ahead).items() + (old @behind).items()[1..]
+    invariant every each in @ahead.items() { not is_timing(each.event) }
+
     @ahead.push_back(next)
     @behind.pop_front()
   }
