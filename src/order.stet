@@ -28,6 +28,33 @@ pub spec fn unblocked_clock(waiting: [Timed]) -> Timed? {
   if timing(waiting).first() is some(first) and is_clock(first.event) { first } else { none }
 }
 
+pub spec fn is_in_time_order(events: [Timed]) -> Bool {
+  every at in 1..events.size { events[at - 1].time <= events[at].time }
+}
+
+// Where a stream stands with respect to SysEx. It's `broken` for good once anything but a real-time
+// byte has got inside one, or a piece of one has turned up outside.
+pub spec type Framing = outside | inside | broken
+
+pub spec fn framing_after(before: Framing, event: Event) -> Framing {
+  match event {
+    :real_time(_) => before
+    :message(_) => if before is :outside { :outside } else { :broken }
+    :sysex_start => if before is :outside { :inside } else { :broken }
+    :sysex_data(_) => if before is :inside { :inside } else { :broken }
+    :sysex_end => if before is :inside { :outside } else { :broken }
+  }
+}
+
+pub spec fn framing(events: [Timed]) -> Framing {
+  last = events.last() else return :outside
+  framing_after(framing(events[..events.size - 1]), last.event)
+}
+
+pub spec fn framing_when(is_in_sysex: Bool) -> Framing {
+  if is_in_sysex { :inside } else { :outside }
+}
+
 pub proof fn clock_may_pass(ahead: [Timed], behind: [Timed]) {
   require timing(ahead).size == 0, behind.size > 0, is_clock(behind[0].event)
   claim same_order([behind[0]] + (ahead + behind[1..]), ahead + behind)
