@@ -1,6 +1,5 @@
-import ./merger
+import ./outputs
 import ./recording { Recording }
-import ./stream_writer { StreamWriter }
 
 pub fn recording_of(text: Str) -> Recording {
   var reader = recording.Reader.new()
@@ -10,7 +9,6 @@ pub fn recording_of(text: Str) -> Recording {
 
 // Merges sources that are given as text, and returns the stream as text.
 pub fn merged(sources: [Str]) -> Text {
-  var writer = StreamWriter.new(:timed)
-  merger.merge(sources.map(text => recording_of(text)), turn => writer.add(turn))
-  writer.finish().utf8_lossy()
+  names: List<Text> = List.filled(sources.size, "source")
+  outputs.merge(sources.map(text => recording_of(text)), names, :timed).stream.utf8_lossy()
 }

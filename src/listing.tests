@@ -1,12 +1,11 @@
 import ./helpers { merged, recording_of }
 import ./model { Habits, Heard }
+import ./outputs
 import ./players
 import ./schedule { Delivery }
 
 fn listed(sources: [Str], names: [Text] = ["keyboard", "pâds"]) -> Text {
-  var listing = Listing.new(names)
-  merger.merge(sources.map(text => recording_of(text)), turn => listing.add(turn))
-  listing.text
+  outputs.merge(sources.map(text => recording_of(text)), names, :timed).list
 }
 
 // The event column for one source's bytes.

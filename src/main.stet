@@ -1,10 +1,8 @@
 import cli
 import io
 import printf
-import ./listing { Listing }
-import ./merger
+import ./outputs
 import ./recording { BadLine, Recording }
-import ./stream_writer { StreamWriter }
 
 // Merges timed MIDI byte streams into one, and prints its notes and parameter changes. Each line of
 // a stream has a time in milliseconds and the bytes that arrive then, as in "12.5: 90 3C 64".
@@ -58,19 +56,13 @@ fn run(options: Options) -> u8 {
   for source in options.sources { refuse_to_overwrite(source, options.out) }
   is_damaged = report_damage(options.sources, recordings)
 
-  var writer = StreamWriter.new(if options.raw { :raw } else { :timed })
-  var list = Listing.new(options.sources.map(source => printf.replace_control_chars(source.text())))
-  merger.merge(recordings, turn => {
-    writer.add(turn)
-    list.add(turn)
-  })
-
-  stream = writer.finish()
-  io.save_or_print(options.out.path(), add => add(stream)) catch e {
+  names = options.sources.map(source => printf.replace_control_chars(source.text()))
+  merged = outputs.merge(recordings, names, if options.raw { :raw } else { :timed })
+  io.save_or_print(options.out.path(), add => add(merged.stream)) catch e {
     fail Failure.write_failed("can't write the merged stream: {e}")
   }
 
-  io.with_stdout(add => add(list.text)) catch e {
+  io.with_stdout(add => add(merged.list)) catch e {
     fail Failure.write_failed("the stream was written, but the list is incomplete: {e}")
   }
 

@@ -1,0 +1,18 @@
+// Makes the command's two outputs from one pass over the merged turns.
+import ./listing { Listing }
+import ./merger { Merger }
+import ./recording { Recording }
+import ./stream_writer { Format, StreamWriter }
+
+pub data Outputs { stream: List<u8>, list: Text }
+
+// `names` has a name for each recording.
+pub fn merge(recordings: [Recording], names: [Text], format: Format) -> Outputs {
+  var turns = Merger.new(recordings), writer = StreamWriter.new(format), list = Listing.new(names)
+  while turns.next() is some(turn) {
+    writer.add(turn)
+    list.add(turn)
+  }
+
+  Outputs { stream: writer.finish(), list: list.text }
+}
