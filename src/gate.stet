@@ -21,10 +21,10 @@ pub spec fn Gate.waiting(self, source: Int) -> [Timed] {
   if @backlogs.get(source) is some(own) { own.events() } else { [] }
 }
 
+pub spec fn Gate.is_held_by(self, source: Int) -> Bool { @holder is some(own) and own == source }
+
 // Whether no other source's SysEx is going out.
-pub spec fn Gate.is_open_to(self, source: Int) -> Bool {
-  @holder is none or @holder is some(own) and own == source
-}
+pub spec fn Gate.is_open_to(self, source: Int) -> Bool { @holder is none or @is_held_by(source) }
 
 pub spec fn Gate.can_release(self, source: Int) -> Bool {
   if @is_open_to(source) {
