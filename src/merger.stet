@@ -2,25 +2,86 @@
 // it needs to keep its meaning.
 import ./gate { Arrival }
 import ./midi { Event }
+import ./order { framing_after, framing_when, same_order }
 import ./parameters { Selection }
-import ./recording { Recording }
+import ./receiver
+import ./recording { Recording, Timed }
 import ./router { Router }
 import ./stream_text { Milliseconds }
 import ./timeline { Timeline }
 
 // What went out for one source's event. `time` is after the arrival if it waited for a SysEx.
 // `selection` is the source's own, after a control change.
-pub data Turn { time: Milliseconds, arrival: Arrival, events: List<Event>, selection: Selection? }
+pub type Turn {
+  pub readonly time: Milliseconds,
+  pub readonly arrival: Arrival,
+  pub readonly events: List<Event>,
+  pub readonly selection: Selection?,
+}
+  claim @time >= @arrival.time
+  claim router.passes_on(@arrival.event, @events)
 
-pub type Merger { timeline: Timeline, routes: Router }
+pub type Merger { pub readonly timeline: Timeline, routes: Router }
+  // The router has been given just what has gone out, each event under its own source.
+  claim @routes.source_count() == @timeline.sent.size
+  claim every source, sent in @timeline.sent { @routes.played(source) == events_in(sent) }
+
+// The events of all the turns so far.
+pub spec fn Merger.stream(self) -> [Event] { @routes.stream }
 
 pub fn Merger.new(recordings: [Recording]) -> Merger {
+  claim result.timeline.recordings == recordings and not result.timeline.is_in_sysex()
+  claim result.stream().size == 0 and every sent in result.timeline.sent { sent.size == 0 }
+
   Merger { timeline: Timeline.new(recordings), routes: Router.new(recordings.size) }
 }
 
 pub fn Merger.next(edit self) -> Turn? {
+  spec sent = old @timeline.sent
+  claim terminates
+  claim @timeline.recordings == old @timeline.recordings
+  claim if result is some(turn) {
+    turn.time == @timeline.time
+      and @stream() == (old self).stream() + turn.events
+      and turn.arrival.source < sent.size
+      and @timeline.sent == sent.with_item_at(
+        turn.arrival.source,
+        sent[turn.arrival.source] + [turn.arrival.timed()],
+      )
+  }
+
+  // It ends only when every event of every source has had its turn, once and in order.
+  claim if result is none {
+    every source, each in @timeline.recordings { same_order(sent[source], each.events) }
+  }
+
+  // After the whole merged stream so far, the event means what it would after its source's alone.
+  claim if result is some(turn) {
+    every channel in 0..16 {
+      every habits: receiver.Habits {
+        router.keeps_meaning(
+          channel,
+          turn.arrival.event,
+          turn.events,
+          receiver.real(habits, channel, (old self).stream()),
+          receiver.meant(habits.clears_lsb, channel, events_in(sent[turn.arrival.source])),
+        )
+      }
+    }
+  }
+
+  // Only real-time bytes get inside a SysEx, and it isn't left open.
+  claim if result is some(turn) {
+    framing_when(@timeline.is_in_sysex())
+      == framing_after(framing_when((old @timeline).is_in_sysex()), turn.arrival.event)
+  } else {
+    not (old @timeline).is_in_sysex()
+  }
+
   arrival = try @timeline.next()
   events = @routes.route(arrival.source, arrival.event)
   selection = @routes.selection_for(arrival.source, arrival.event)
   Turn { time: @timeline.time, arrival, events, selection }
 }
+
+spec fn events_in(timed: [Timed]) -> [Event] { timed.map(each => each.event) }
