@@ -1,8 +1,9 @@
 // Turns the merged events into bytes, and leaves out each status that the receiver already has.
 import ./decoder { Decoder, Step }
 import ./midi { Event, Message, Status }
+import ./order { framing_after, framing_when }
 
-pub type Encoder { running: Status? = none, is_in_sysex: Bool = false }
+pub type Encoder { running: Status? = none, pub readonly is_in_sysex: Bool = false }
   claim if @running is some(status) { midi.can_run(status) }
 
 pub fn Encoder.new() -> Encoder { Encoder {} }
@@ -18,6 +19,10 @@ pub fn Encoder.accepts(self, event: Event) -> Bool {
 
 pub fn Encoder.write(edit self, event: Event, edit bytes: List<u8>) {
   require @accepts(event)
+
+  // Every caller has to prove that nothing but a real-time byte gets inside a SysEx.
+  proved require framing_after(framing_when(@is_in_sysex), event) is not :broken
+  claim framing_when(@is_in_sysex) == framing_after(framing_when(old @is_in_sysex), event)
 
   // It only adds bytes, and adds no status that is running.
   claim (old bytes).is_prefix_of(bytes)

@@ -10,6 +10,8 @@ pub data Outputs { stream: List<u8>, list: Text }
 pub fn merge(recordings: [Recording], names: [Text], format: Format) -> Outputs {
   var turns = Merger.new(recordings), writer = StreamWriter.new(format), list = Listing.new(names)
   while turns.next() is some(turn) {
+    invariant writer.is_in_sysex() == turns.timeline.is_in_sysex()
+
     writer.add(turn)
     list.add(turn)
   }
