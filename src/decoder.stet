@@ -10,12 +10,13 @@ pub table Damage   | message: LogLine {
   unended_sysex    | "added the F7 of a SysEx that never ends"
 }
 
+pub type StatusWithData = Status where midi.data_size(it) >= 1
 pub type TwoByteStatus = Status where midi.data_size(it) == 2
 
 pub type Decoder =
   | idle
-  | running(Status)  // between messages, with a status that the next may omit
-  | begun(Status)
+  | running(StatusWithData)  // between messages, with a status that the next may omit
+  | begun(StatusWithData)
   | half_read(TwoByteStatus, Data)
   | in_sysex
 
@@ -41,6 +42,29 @@ pub fn Decoder.read(edit self, byte: u8) -> Step {
 
   claim (result.ended == :sysex_end) == (old self is :in_sysex and 0x80 <= byte < 0xF8)
 
+  // A data byte joins the message under way, with this source's own status, or else it's reported.
+  claim if byte < 0x80 and old self is not :in_sysex {
+    if old self is :idle {
+      result.damage == :no_status
+    } else if result.event is some(:message(message)) {
+      bytes_of(message) == held(old self) + [byte] and not is_partly_read(self)
+    } else {
+      held(self) == held(old self) + [byte] and is_partly_read(self)
+    }
+  }
+
+  // A status byte that is left out is reported, as is a message that one cuts short.
+  claim (result.lost is not none) == (is_partly_read(old self) and 0x80 <= byte < 0xF8)
+  claim if 0x80 <= byte < 0xF8 {
+    match byte {
+      0xF0 => result.event == :sysex_start
+      0xF4 | 0xF5 => result.damage is not none
+      0xF6 => result.event is some(:message(message)) and message.status == byte
+      0xF7 => (result.damage is none) == (old self is :in_sysex)
+      else => held(self) == [byte] and is_partly_read(self)
+    }
+  }
+
   if RealTime.of(byte) is some(real_time) { return Step { event: :real_time(real_time) } }
   if Data.of(byte) is some(value) { return @read_data(value) }
   @read_status(byte)
@@ -48,6 +72,9 @@ pub fn Decoder.read(edit self, byte: u8) -> Step {
 
 // Ends the message that is being read, since the stream has no more bytes.
 pub fn Decoder.finish(self) -> Step {
+  claim (result.lost is not none) == is_partly_read(self)
+  claim (result.damage is not none) == (self is :in_sysex)
+
   step = @interrupted()
   if self is :in_sysex { Step { ..step, damage: :unended_sysex } } else { step }
 }
@@ -100,4 +127,24 @@ fn Decoder.read_data(edit self, value: Data) -> Step {
 fn Decoder.complete(edit self, message: Message) -> Step {
   self = if midi.can_run(message.status) { :running(message.status) } else { :idle }
   Step { event: :message(message) }
+}
+
+spec fn is_partly_read(decoder: Decoder) -> Bool { decoder is :begun(_) | :half_read(_, _) }
+
+// The start of the next message, including a status that it would inherit.
+spec fn held(decoder: Decoder) -> [u8] {
+  match decoder {
+    :idle | :in_sysex => []
+    :running(status) | :begun(status) => [status]
+    :half_read(status, first) => [status, first]
+  }
+}
+
+// A message with data, in the size that the MIDI standard gives it.
+spec fn bytes_of(message: Message) -> [u8] {
+  if message.status / 16 is 0xC | 0xD or message.status is 0xF1 | 0xF3 {
+    [message.status, message.first]
+  } else {
+    [message.status, message.first, message.second]
+  }
 }

@@ -33,3 +33,28 @@ test "a line that can't be read is refused, with its number" {
 }
 
 test "an empty file is a silent source" { expect recording_of("") == Recording {} }
+
+fn data_bytes_in(event: Event) -> Int {
+  match event {
+    :message(message) => midi.data_size(message.status)
+    :sysex_data(_) => 1
+    :real_time(_) | :sysex_start | :sysex_end => 0
+  }
+}
+
+test "no data byte is left out without a warning" (lines: List<List<u8>>) {
+  var text = ""
+  for time, bytes in lines {
+    text.add("{time}: {bytes.map(byte => Int(byte).hex(2)).join(" ")}\n")
+  }
+
+  recording = recording_of(text)
+  given = lines.sum(bytes => bytes.count(byte => byte < 0x80))
+  kept = recording.events.sum(each => data_bytes_in(each.event))
+  expect kept <= given
+  if kept < given {
+    expect recording.warnings.any(each => each.damage is :no_status | :cut_short)
+  }
+
+  if recording.warnings.any(each => each.damage is :no_status) { expect kept < given }
+}
