@@ -18,6 +18,14 @@ type Sources = List<cli.File> where it.size > 0
 
 type Failure = bad_input(LogLine) | write_failed(LogLine)
 
+claim never uses files except [files.read, io.save_or_print]
+
+spec fn is_checked(source: cli.File, out: cli.File) -> Bool {
+  any io.is_same_file(first, second) returned is_same {
+    not is_same and first == source.path() and second == out.path()
+  }
+}
+
 fn read_source(source: cli.File) -> Recording {
   var reader = recording.Reader.new()
   io.reader(source.path()).each_line(line => reader.add_line(line)) catch e {
@@ -52,6 +60,12 @@ fn report_damage(sources: [cli.File], recordings: [Recording]) -> Bool {
 }
 
 fn run(options: Options) -> u8 {
+  // Only --out is written, and only after each source was found to be a different file.
+  claim before io.save_or_print(out, _) {
+    out == options.out.path()
+      and every source in options.sources { is_checked(source, options.out) }
+  }
+
   recordings = options.sources.map(source => read_source(source))
   for source in options.sources { refuse_to_overwrite(source, options.out) }
   is_damaged = report_damage(options.sources, recordings)
