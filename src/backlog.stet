@@ -86,7 +86,6 @@ fn Backlog.pop_barrier(edit self) -> Timed? {
   barrier = try @behind.pop_front()
   while @behind.first() is some(next) and not is_barrier(next.event) {
     invariant @ahead.items() + @behind.items() == (old @ahead).items() + (old @behind).items()[1..]
-    invariant every each in @ahead.items() { not is_timing(each.event) }
 
     @ahead.push_back(next)
     @behind.pop_front()

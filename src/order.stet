@@ -58,8 +58,4 @@ pub spec fn framing_when(is_in_sysex: Bool) -> Framing {
 pub proof fn clock_may_pass(ahead: [Timed], behind: [Timed]) {
   require timing(ahead).size == 0, behind.size > 0, is_clock(behind[0].event)
   claim same_order([behind[0]] + (ahead + behind[1..]), ahead + behind)
-
-  prove behind == [behind[0]] + behind[1..]
-  prove without_clocks(behind) == without_clocks(behind[1..])
-  prove timing(behind) == [behind[0]] + timing(behind[1..])
 }

@@ -37,8 +37,6 @@ proof fn one_less_to_arrive(
 proof fn arrives_in_order(events: [Timed], position: Int, sent: [Timed], waiting: [Timed]) {
   require 0 <= position < events.size, same_order(sent + waiting, events[..position])
   claim same_order(sent + (waiting + [events[position]]), events[..position + 1])
-
-  prove events[..position + 1] == events[..position] + [events[position]]
 }
 
 // An event that leaves the gate in order is one that has arrived, and fits what its source has
@@ -75,6 +73,7 @@ proof fn same_framing(first: [Timed], second: [Timed]) {
   require same_order(first, second)
   claim framing(first) == framing(second)
 
+  // Without their clocks, the two are the same list.
   framing_ignores_clocks(first)
   framing_ignores_clocks(second)
 }
