@@ -63,7 +63,7 @@ test "a source that can't be read stops the run before anything is written" with
 
 test "a source is never overwritten" with scenarios {
   with_tool(() => {
-    expect run_command("knobs keys -o ./keys")
+    expect run_command("{each("knobs keys", "keys knobs", "keys")} -o ./keys")
       == CommandResult { exit_code: 2, stderr: "midimerge: keys: a source can't also be --out\n" }
     expect read_file("keys") == keys
   })
