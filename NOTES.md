@@ -11,6 +11,8 @@
   the same 14-bit controller can mix their halves. Should an option pair them?
 - If two sources send clocks, both are passed on, and a receiver sees their tempos added. Should only
   one source keep time?
+- A SysEx such as General MIDI System On may reset the receiver's banks, and another source's next
+  program change then picks from the wrong one. Should other sources' banks be sent again after a SysEx?
 
 ## Rules that must always hold
 1. Every value reaches the parameter that its own controller selected.
