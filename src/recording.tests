@@ -58,3 +58,7 @@ test "no data byte is left out without a warning" (lines: List<List<u8>>) {
 
   if recording.warnings.any(each => each.damage is :no_status) { expect kept < given }
 }
+
+test "a comment doesn't swallow a file whose lines end with CR alone" {
+  expect recording_of("# keys\r0: 90 3C 64\r1: 3C 00\r") fails BadLine { line: 1, .. }
+}
