@@ -62,3 +62,27 @@ test "no data byte is left out without a warning" (lines: List<List<u8>>) {
 test "a comment doesn't swallow a file whose lines end with CR alone" {
   expect recording_of("# keys\r0: 90 3C 64\r1: 3C 00\r") fails BadLine { line: 1, .. }
 }
+
+type LineEnd = lf | cr_lf | cr
+
+test "every line is read or the file is refused, whatever its line ends and comments" (
+  lines: List<(Bool, LineEnd)>,
+) {
+  var text = ""
+  for time, (has_comment, end) in lines {
+    text.add("{time}: F8")
+    if has_comment { text.add(" # a clock") }
+    text.add(match end {
+      :lf => "\n"
+      :cr_lf => "\r\n"
+      :cr => "\r"
+    })
+  }
+
+  recording = recording_of(text) catch _ {
+    expect lines.any(line => line.1 is :cr)
+    return
+  }
+
+  expect recording.events.size == lines.size
+}
