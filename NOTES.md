@@ -24,6 +24,7 @@
 6. A run never overwrites my recordings, or leaves half of a merged stream.
 
 ## Other rules
+- Lines end with LF or CR LF. A source with a CR in the middle of a line is refused.
 - Each source, and the receiver, starts as at power-up: no status, no parameter selected, and bank 0.
 - A selection that no value follows isn't sent, unless it's the deselection RPN 127/127. So
   controllers 98 to 101 can't serve as plain knobs.

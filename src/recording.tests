@@ -60,7 +60,10 @@ test "no data byte is left out without a warning" (lines: List<List<u8>>) {
 }
 
 test "a comment doesn't swallow a file whose lines end with CR alone" {
-  expect recording_of("# keys\r0: 90 3C 64\r1: 3C 00\r") fails BadLine { line: 1, .. }
+  expect recording_of("# keys\r0: 90 3C 64\r1: 3C 00\r") fails BadLine {
+    line: 1,
+    mistake: :bare_cr,
+  }
 }
 
 type LineEnd = lf | cr_lf | cr

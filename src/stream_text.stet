@@ -9,11 +9,15 @@ pub table Mistake | message: LogLine {
   no_colon        | "expected a time, a colon and bytes, as in 12.5: 90 3C 64"
   bad_time        | "expected a time in milliseconds, from 0, with up to three decimal places"
   bad_byte        | "expected bytes of two hex digits each, with spaces between them"
+  bare_cr         | "expected lines that end with LF or CR LF, and not with CR alone"
   time_goes_back  | "the time is earlier than the one before it"
 }
 
 // Returns none for a line that is blank or only a comment.
 pub fn read_line(line: [u8]) -> Chunk? {
+  // What follows a CR looks like another line, but a comment would swallow it.
+  if line.trim().has('\r') { fail Mistake.bare_cr }
+
   (content, _) = line.cut('#')
   if content.trim().is_empty() { return none }
   (time, some(bytes)) = content.cut(':') else fail Mistake.no_colon
