@@ -89,3 +89,8 @@ test "every line is read or the file is refused, whatever its line ends and comm
 
   expect recording.events.size == lines.size
 }
+
+test "a message that is cut short is reported on its own line, and not where that is found out" {
+  expect recording_of("0: 90 3C\n1: F8\n{each("2: C0 05", "# the end")}").warnings
+    == [Warning { line: 1, damage: :cut_short }]
+}
