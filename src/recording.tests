@@ -94,3 +94,29 @@ test "a message that is cut short is reported on its own line, and not where tha
   expect recording_of("0: 90 3C\n1: F8\n{each("2: C0 05", "# the end")}").warnings
     == [Warning { line: 1, damage: :cut_short }]
 }
+
+table LineKind      | text: Str        | is_damaged: Bool {
+  comment           | "# a remark"     | false
+  silence           | "0:"             | false
+  clock             | "0: F8"          | false
+  note              | "0: 90 3C 64"    | false
+  sysex             | "0: F0 7D F7"    | false
+  lone_status       | "0: C0"          | true
+  half_note         | "0: 90 3C F8"    | true
+  half_running_note | "0: 90 3C 64 3E" | true
+  stray_data        | "0: F6 01"       | true
+  stray_end         | "0: F7"          | true
+  undefined_status  | "0: F4"          | true
+}
+
+test "just the damaged lines are reported, in order" (kinds: List<LineKind>) {
+  var text = "", damaged = List<Int>()
+  for at, kind in kinds {
+    text.add("{kind.text}\n")
+    if kind.is_damaged { damaged.push(at + 1) }
+  }
+
+  var reported = recording_of(text).warnings.map(warning => Int(warning.line))
+  reported.dedup()
+  expect reported == damaged
+}
