@@ -44,7 +44,7 @@
 - A SysEx that another status byte ends is given its F7. So is one that's still open at the last time
   in its file, which counts as damage.
 - The other kinds of damage are left out: data with no status, a message that's cut short, a stray F7,
-  and the undefined F4 and F5.
+  and the undefined F4 and F5. A message that's cut short is reported on the line of its last byte.
 - Bytes take no time to send, so the merged stream may be denser than a cable could carry.
 - The list leaves out clocks, active sensing, time code, F9, FD and selections. It numbers channels
   from 1 and programs from 0, and calls key 60 C4.

@@ -1,6 +1,6 @@
 // Decodes one source's file, a line at a time.
 import ./decoder { Damage, Decoder, Step }
-import ./midi { Event }
+import ./midi { Event, RealTime }
 import ./order { framing, framing_when, is_in_time_order }
 import ./stream_text { Milliseconds, Mistake }
 
@@ -21,11 +21,14 @@ pub type Recording {
 // A recording so far, which may stop inside a SysEx.
 type Draft { events: List<Timed> = [], warnings: List<Warning> = [] }
 
+// `message_line` is the last line with a byte that isn't real-time. A message that is cut short
+// broke off there, though only a later line may show it.
 pub type Reader {
   draft: Draft = Draft {},
   decoder: Decoder = :idle,
   time: Milliseconds = 0,
   line: Size = 0,
+  message_line: Size = 0,
 }
   claim @draft.has_reached(@decoder, @time)
 
@@ -40,19 +43,20 @@ pub fn Reader.add_line(edit self, line: [u8]) {
   for byte in chunk.bytes {
     invariant @draft.has_reached(@decoder, @time)
 
-    @draft.add(@decoder.read(byte), @time, @line)
+    @draft.add(@decoder.read(byte), @time, @line, @message_line)
+    if RealTime.of(byte) is none { @message_line = @line }
   }
 }
 
 pub fn Reader.finish(take self) -> Recording {
   var draft = take @draft
-  draft.add(@decoder.finish(), @time, @line)
+  draft.add(@decoder.finish(), @time, @line, @message_line)
   Recording { events: take draft.events, warnings: take draft.warnings }
 }
 
-fn Draft.add(edit self, step: Step, time: Milliseconds, line: Size) {
+fn Draft.add(edit self, step: Step, time: Milliseconds, line: Size, message_line: Size) {
   if step.ended is some(event) { @events.push(Timed { time, event }) }
-  if step.lost is some(damage) { @warn(Warning { line, damage }) }
+  if step.lost is some(damage) { @warn(Warning { line: message_line, damage }) }
   if step.event is some(event) { @events.push(Timed { time, event }) }
   if step.damage is some(damage) { @warn(Warning { line, damage }) }
 }
