@@ -29,6 +29,10 @@ printf '\260\145\000\144\000\006\002' | cmp - raw
 expect_exit 0 sh -c 'cat a | "$PROGRAM" /dev/stdin b -o piped'
 diff expected piped
 
+# The stream can go down a pipe, and the list doesn't follow it there.
+expect_exit 0 sh -c '"$PROGRAM" b --raw -o /dev/stdout | cat > played'
+cmp raw played
+
 # A source isn't overwritten through a link.
 cp a original
 ln -s a link
