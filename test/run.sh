@@ -33,6 +33,20 @@ diff expected piped
 expect_exit 0 sh -c '"$PROGRAM" b --raw -o /dev/stdout | cat > played'
 cmp raw played
 
+# However --out names standard output, it gets just the stream, and the list goes to standard error.
+"$PROGRAM" a b -o merged > expected_list
+ln -s /dev/stdout to_stdout
+for out in /dev/stdout /dev/fd/1 to_stdout; do
+  for redirection in '> played' '| cat > played'; do
+    expect_exit 0 sh -c "\"\$PROGRAM\" a b -o $out $redirection"
+    diff expected played
+    diff expected_list errors
+  done
+done
+expect_exit 0 sh -c '"$PROGRAM" a b -o played > played'
+diff expected played
+diff expected_list errors
+
 # A source isn't overwritten through a link.
 cp a original
 ln -s a link
