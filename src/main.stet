@@ -38,12 +38,12 @@ fn read_source(source: cli.File) -> Recording {
   reader.finish()
 }
 
-fn refuse_to_overwrite(source: cli.File, out: cli.File) {
-  is_same = io.is_same_file(source.path(), out.path()) catch e {
-    fail Failure.write_failed("can't check --out: {e}")
-  }
+fn is_out(path: Path, out: cli.File) -> Bool {
+  io.is_same_file(path, out.path()) catch e { fail Failure.write_failed("can't check --out: {e}") }
+}
 
-  if is_same {
+fn refuse_to_overwrite(source: cli.File, out: cli.File) {
+  if is_out(source.path(), out) {
     fail Failure.bad_input("{source}: a source can't also be --out")
   }
 }
@@ -59,6 +59,19 @@ fn report_damage(sources: [cli.File], recordings: [Recording]) -> Bool {
   recordings.any(each => not each.warnings.is_empty())
 }
 
+// The list mustn't follow the stream, since a receiver would play its text as data bytes.
+fn print_list(list: Str, is_stdout_taken: Bool) {
+  if not is_stdout_taken {
+    io.with_stdout(add => add(list)) catch e { fail incomplete_list("{e}") }
+  } else if Stderr.write(list) is :failed(cause) {
+    fail incomplete_list("{cause}")
+  }
+}
+
+fn incomplete_list(cause: LogLine) -> Failure {
+  :write_failed("the stream was written, but the list is incomplete: {cause}")
+}
+
 fn run(options: Options) -> u8 {
   // Only --out is written, and only after each source was found to be a different file.
   claim before io.save_or_print(out, _) {
@@ -68,6 +81,7 @@ fn run(options: Options) -> u8 {
 
   recordings = options.sources.map(source => read_source(source))
   for source in options.sources { refuse_to_overwrite(source, options.out) }
+  is_stdout_taken = is_out("/dev/stdout", options.out)
   is_damaged = report_damage(options.sources, recordings)
 
   names = options.sources.map(source => printf.replace_control_chars(source.text()))
@@ -76,10 +90,7 @@ fn run(options: Options) -> u8 {
     fail Failure.write_failed("can't write the merged stream: {e}")
   }
 
-  io.with_stdout(add => add(merged.list)) catch e {
-    fail Failure.write_failed("the stream was written, but the list is incomplete: {e}")
-  }
-
+  print_list(merged.list, is_stdout_taken)
   if is_damaged { 1 } else { 0 }
 }
 

@@ -58,3 +58,4 @@ expect_exit 2 "$PROGRAM" raw -o never
 [ ! -e never ]
 
 [ ! -c /dev/full ] || expect_exit 3 sh -c '"$PROGRAM" a -o merged > /dev/full'
+[ ! -c /dev/full ] || expect_exit 3 sh -c '"$PROGRAM" a -o /dev/stdout 2> /dev/full'
