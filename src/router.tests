@@ -49,6 +49,13 @@ test "a fine value completes its own source's coarse value" {
     == "0: B0 63 01 62 08 06 10\n1: 06 20\n2: 06 10 26 05\n3: 26 06\n"
 }
 
+test "a source that repeats its selection before a fine value keeps its coarse value" {
+  own = "0: B0 63 01 62 08 06 10\n2: 63 01 62 08 26 05"
+  expect merged([own]) == "0: B0 63 01 62 08 06 10\n2: 26 05\n"
+  expect merged([own, "1: B0 63 01 62 08 06 20"])
+    == "0: B0 63 01 62 08 06 10\n1: 06 20\n2: 06 10 26 05\n"
+}
+
 test "a source's own step isn't undone by its old coarse value" {
   stream = "0: B0 63 01 62 08 06 10 60 00 26 05\n"
   expect merged([stream]) == stream
