@@ -1,13 +1,20 @@
 // A strict receiver, written from the MIDI standard with none of the program's code.
 
 // Where receivers differ. `obeys_resets` is about Reset All Controllers and System Reset.
-pub data Habits { clears_lsb: Bool, obeys_resets: Bool = true, deselects_at_sysex: Bool = false }
+// `keeps_coarse` is about a selection of the parameter that was selected already.
+pub data Habits {
+  clears_lsb: Bool,
+  obeys_resets: Bool = true,
+  deselects_at_sysex: Bool = false,
+  keeps_coarse: Bool = true,
+}
 
 pub fn Habits.all() -> List<Habits> {
-  List.filled_by(8, n => Habits {
+  List.filled_by(16, n => Habits {
     clears_lsb: n % 2 == 1,
     obeys_resets: n / 2 % 2 == 1,
-    deselects_at_sysex: n / 4 == 1,
+    deselects_at_sysex: n / 4 % 2 == 1,
+    keeps_coarse: n / 8 == 1,
   })
 }
 
@@ -55,6 +62,7 @@ fn Channel.control(edit self, habits: Habits, number: Int, value: Int) {
     98..=101 => {
       edit selected = if number < 100 { @nrpn } else { @rpn }
       if number % 2 == 1 { selected.msb = value } else { selected.lsb = value }
+      if habits.keeps_coarse and selected == @context.parameter { return }
       @context = Context { parameter: selected, bank: @context.bank }
     }
     121 => if habits.obeys_resets { @deselect() }

@@ -3,7 +3,7 @@
 // A source's selection isn't passed on as it arrives. It's remembered, and sent whole just ahead of
 // a value that needs it. So halves of two selections never mix, and a repeated one costs nothing.
 import ./midi { Control, Data }
-import ./receiver { Receiver, Target, hear, hear_all, is_selection, is_value, target }
+import ./receiver { Receiver, Target, hear_all, hear_as_meant, is_selection, is_value, target }
 
 pub type Kind = rpn | nrpn
 pub data Number { msb: Data = 127, lsb: Data = 127 }
@@ -96,7 +96,7 @@ pub fn Output.doubt(edit self) {
 // Returns what to send for a control change from the source whose selection is `own`.
 pub fn Output.forward(edit self, edit own: Selection, control: Control) -> List<Control> {
   // `own` follows a receiver that hears only this source, and `self` stays true of the real one.
-  claim alone(own) == hear(alone(old own), control)
+  claim alone(own) == hear_as_meant(alone(old own), control)
   claim every real: Receiver {
     if is_true_of(old self, real) { is_true_of(self, hear_all(real, result)) }
   }

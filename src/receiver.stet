@@ -42,6 +42,13 @@ pub spec fn hear(before: Receiver, control: Control) -> Receiver {
   }
 }
 
+// A receiver may forget its coarse value at any selection. But a source that repeats its selection
+// still means its fine value to complete the coarse one that it gave.
+pub spec fn hear_as_meant(before: Receiver, control: Control) -> Receiver {
+  after = hear(before, control)
+  if is_selection(control) and target(after) == target(before) { before } else { after }
+}
+
 pub spec fn hear_all(before: Receiver, controls: [Control]) -> Receiver {
   last = controls.last() else return before
   hear(hear_all(before, controls[..controls.size - 1]), last)
@@ -140,8 +147,13 @@ pub spec fn meant(clears_lsb: Bool, channel: Int, played: [Event]) -> State {
 pub spec fn hear_meant(before: State, channel: Int, event: Event) -> State {
   if event is :real_time(0xFF) {
     at_rest(before.bank.clears_lsb)
+  } else if control_on(channel, event) is some(control) {
+    State {
+      parameters: hear_as_meant(before.parameters, control),
+      bank: hear_bank(before.bank, control),
+    }
   } else {
-    hear_event(before, channel, event)
+    before
   }
 }
 

@@ -5,8 +5,8 @@ import ./banks { Bank }
 import ./midi { Channel, Control, Event, Message }
 import ./parameters { Selection }
 import ./receiver {
-  Habits, State, control_on, hear_event, hear_events, hear_meant, is_bank_select, is_program_on,
-  is_selection, is_value, meant, real, target,
+  Habits, State, control_on, hear_events, hear_meant, is_bank_select, is_program_on, is_selection,
+  is_value, meant, real, target,
 }
 
 type SourceChannel { selection: Selection = Selection.new(), bank: Bank = Bank.new() }
@@ -158,7 +158,7 @@ fn OutputChannel.forward(edit self, edit own: SourceChannel, message: Message) -
   spec on = Int(message.status) % 16
   claim passes_on(:message(message), result)
   claim every clears_lsb: Bool {
-    own.alone(clears_lsb) == hear_event((old own).alone(clears_lsb), on, :message(message))
+    own.alone(clears_lsb) == hear_meant((old own).alone(clears_lsb), on, :message(message))
   }
 
   claim every before: State {
