@@ -36,7 +36,8 @@
   after a System Reset, but not after a SysEx.
 - Some receivers clear a bank's LSB at each MSB. So a bank is sent again if either kind of receiver
   needs it, and its LSB goes first if that isn't 0 and its source gave the MSB last.
-- A coarse value isn't sent again once its source has selected, incremented or decremented since.
+- A coarse value isn't sent again once its source has selected another parameter, deselected,
+  incremented or decremented since. It outlasts a repeat of the same selection.
 - A System Reset waits for another source's SysEx, as a message does. A source's real-time bytes wait
   behind its own waiting System Reset, Song Position or Song Select.
 - A System Reset doesn't disturb a partly read message either, but the merged stream gives a status

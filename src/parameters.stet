@@ -48,6 +48,7 @@ pub fn Selection.parameter(self) -> Parameter {
 }
 
 fn Selection.follow(edit self, control: Control) {
+  before = @parameter()
   match role(control.number) {
     :select_msb(kind) => @select(kind).msb = control.value
     :select_lsb(kind) => @select(kind).lsb = control.value
@@ -55,11 +56,12 @@ fn Selection.follow(edit self, control: Control) {
     :reset => self = Selection {}
     :unrelated => {}
   }
+
+  if @parameter() != before { @coarse = none }
 }
 
 fn Selection.select(edit self, kind: Kind) -> edit Number {
   @kind = kind
-  @coarse = none
   if kind is :rpn { @rpn } else { @nrpn }
 }
 
