@@ -40,7 +40,12 @@ test "a System Reset clears only its own source's bank" {
   expect merged(["0: B0 00 01 FF C0 05"]) == "0: B0 00 01 FF B0 00 00 20 00 C0 05\n"
 }
 
-test "a bank isn't sent again after a SysEx" {
+test "another source's SysEx may have reset the bank" {
+  expect merged(["0: B0 00 01 20 02\n2: C0 05\n3: 06", "1: F0 7E 7F 09 01 F7"])
+    == "0: B0 00 01 20 02\n1: F0 7E 7F 09 01 F7\n2: B0 00 01 20 02 C0 05\n3: 06\n"
+}
+
+test "a bank isn't sent again after its own source's SysEx" {
   stream = "0: B0 00 01 F0 7E 7F 09 01 F7 C0 05\n"
   expect merged([stream]) == stream
 }
