@@ -62,6 +62,26 @@ test "each event goes out just when it is due, and means what it would from its 
   }
 }
 
+fn sources_other_than(own: Int, count: Size) -> List<Int> {
+  List.filled_by(count, source => source).filter(source => source != own)
+}
+
+test "a program change finds its own source's bank, though the others' SysExes reset the banks" (
+  seed: u64,
+  habits: Habits,
+) {
+  sources = players.performance(seed, true)
+  stream = merged(sources.map(text => text[..]))
+  for own in 0..sources.size {
+    others = sources_other_than(own, sources.size)
+    for delivery in schedule.deliveries(sources, stream, habits, others) {
+      if delivery.due.source == own and delivery.got.is_program() {
+        expect delivery.got.context.bank == delivery.due.meant.context.bank
+      }
+    }
+  }
+}
+
 test "no status byte could have been left out" (seed: u64, has_sysex: Bool) {
   stream = merged(players.performance(seed, has_sysex).map(text => text[..]))
   expect model.hear(stream).filter(heard => heard.repeats_status) == []

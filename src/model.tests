@@ -72,6 +72,7 @@ fn Channel.control(edit self, habits: Habits, number: Int, value: Int) {
 
 type Receiver {
   habits: Habits,
+  bank_resets: Deque<Bool>,
   channels: List<Channel> = List.filled(16, Channel {}),
   status: Int? = none,
   pending: List<Int> = [],
@@ -80,9 +81,14 @@ type Receiver {
   heard: List<Heard> = [],
 }
 
-// Panics unless the stream is well formed.
-pub fn hear(stream: Str, habits: Habits = Habits { clears_lsb: false }) -> List<Heard> {
-  var receiver = Receiver { habits }, previous = 0
+// Panics unless the stream is well formed. `bank_resets` says, for each SysEx in turn, whether it
+// returns every channel to bank 0.
+pub fn hear(
+  stream: Str,
+  habits: Habits = Habits { clears_lsb: false },
+  bank_resets: [Bool] = [],
+) -> List<Heard> {
+  var receiver = Receiver { habits, bank_resets: Deque.of(bank_resets) }, previous = 0
   for line in stream.lines() {
     (digits, some(bytes)) = line.cut(':') else panic("a line has no colon")
     time = digits.to_int() else panic("a time isn't a number")
@@ -106,6 +112,10 @@ fn Receiver.read(edit self, time: Int, byte: Int) {
     @complete(time, byte)
     if @habits.deselects_at_sysex {
       for edit channel in @channels { channel.deselect() }
+    }
+
+    if @bank_resets.pop_front() == true {
+      for edit channel in @channels { channel.context.bank = (0, 0) }
     }
   } else if byte >= 0x80 {
     if @is_mid_message { panic("a status broke into a message") }

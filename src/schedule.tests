@@ -54,12 +54,21 @@ fn may_add(heard: Heard, meant: Heard) -> Bool {
 }
 
 // Pairs each event that is due, apart from selections, with the next one in the merged stream.
-// A source means its own resets to be obeyed, whatever the real receiver does.
-pub fn deliveries(sources: [Text], stream: Str, habits: Habits) -> List<Delivery> {
-  var heard = Deque.of(model.hear(stream, habits))
+// A source means its own resets to be obeyed, whatever the real receiver does. Each SysEx from one
+// of the `bank_resetters` resets the receiver's banks.
+pub fn deliveries(
+  sources: [Text],
+  stream: Str,
+  habits: Habits,
+  bank_resetters: [Int] = [],
+) -> List<Delivery> {
+  all_due = schedule(sources, Habits { clears_lsb: habits.clears_lsb })
+  sysex_ends = all_due.filter(due => due.meant.bytes == [0xF7])
+  bank_resets = sysex_ends.map(end => bank_resetters.has(end.source))
+  var heard = Deque.of(model.hear(stream, habits, bank_resets))
   var found = List<Delivery>()
   var deselected = Set<Int>()
-  for due in schedule(sources, Habits { clears_lsb: habits.clears_lsb }) {
+  for due in all_due {
     if due.meant.deselects { deselected.add(due.meant.bytes[0]) }
     if due.meant.is_selection() { continue }
     var added = List<Heard>()
