@@ -11,8 +11,9 @@
   the same 14-bit controller can mix their halves. Should an option pair them?
 - If two sources send clocks, both are passed on, and a receiver sees their tempos added. Should only
   one source keep time?
-- A SysEx such as General MIDI System On may reset the receiver's banks, and another source's next
-  program change then picks from the wrong one. Should other sources' banks be sent again after a SysEx?
+- The merger doesn't look inside a SysEx, so a source's own General MIDI System On doesn't make it
+  forget that source's parameter or bank, and either may be sent again. Should the GM, GS and XG resets
+  count as a System Reset? Some of them leave a bank other than 0, as on the drum channel.
 
 ## Rules that must always hold
 1. Every value reaches the parameter that its own controller selected.
@@ -33,7 +34,7 @@
 - A source's own Reset All Controllers or System Reset deselects its parameter, and its System Reset
   also returns it to bank 0. Other sources keep theirs.
 - After either reset or any SysEx, the next value has its selection sent again. A bank is sent again
-  after a System Reset, but not after a SysEx.
+  after a System Reset or another source's SysEx, unless it was 0 already, but not for its own SysEx.
 - Some receivers clear a bank's LSB at each MSB. So a bank is sent again if either kind of receiver
   needs it, and its LSB goes first if that isn't 0 and its source gave the MSB last.
 - A coarse value isn't sent again once its source has selected another parameter, deselected,

@@ -22,8 +22,30 @@ fn Bank.cleared_lsb(self) -> Data {
   if @is_msb_last { 0 } else { @lsb }
 }
 
-// What the merged stream's receiver is known to hold. A field is none if that isn't known.
-pub type Output { msb: Data? = 0, lsb: Data? = 0, cleared_lsb: Data? = 0 }
+// What is known of half of the receiver's bank. It holds `after_sysex`'s value unless a SysEx from
+// `sender` has reset it.
+type Half = known(Data) | after_sysex(value: Data, sender: Size) | unknown
+
+// A source trusts its own SysEx, since sending its bank again would undo a reset that it meant.
+fn Half.value_for(self, source: Size) -> Data? {
+  match self {
+    :known(value) => value
+    :after_sysex(value, sender) if sender == source => value
+    :after_sysex(_, _) | :unknown => none
+  }
+}
+
+fn Half.doubt(edit self) {
+  if self is not :known(0) { self = :unknown }
+}
+
+fn Half.follow_sysex(edit self, sender: Size) {
+  if self is :known(0) { return }
+  self = if @value_for(sender) is some(value) { :after_sysex(value, sender) } else { :unknown }
+}
+
+// What the merged stream's receiver is known to hold.
+pub type Output { msb: Half = :known(0), lsb: Half = :known(0), cleared_lsb: Half = :known(0) }
 
 pub fn Output.new() -> Output {
   claim every clears_lsb: Bool { is_true_of(result, BankSelect { clears_lsb }) }
@@ -39,9 +61,16 @@ pub fn Output.doubt(edit self) {
     }
   }
 
-  if @msb != 0 { @msb = none }
-  if @lsb != 0 { @lsb = none }
-  if @cleared_lsb != 0 { @cleared_lsb = none }
+  @msb.doubt()
+  @lsb.doubt()
+  @cleared_lsb.doubt()
+}
+
+// Call this after sending a SysEx, which may reset the bank.
+pub fn Output.follow_sysex(edit self, sender: Size) {
+  @msb.follow_sysex(sender)
+  @lsb.follow_sysex(sender)
+  @cleared_lsb.follow_sysex(sender)
 }
 
 // Notes a control change that is going out, from the source whose bank is `own`.
@@ -57,15 +86,15 @@ pub fn Output.follow(edit self, edit own: Bank, control: Control) {
 
   if control.number == select_msb {
     own = Bank { ..own, msb: control.value, is_msb_last: true }
-    self = Output { ..self, msb: control.value, cleared_lsb: 0 }
+    self = Output { ..self, msb: :known(control.value), cleared_lsb: :known(0) }
   } else if control.number == select_lsb {
     own = Bank { ..own, lsb: control.value, is_msb_last: false }
-    self = Output { ..self, lsb: control.value, cleared_lsb: control.value }
+    self = Output { ..self, lsb: :known(control.value), cleared_lsb: :known(control.value) }
   }
 }
 
-// Returns what to send ahead of a program change from the source whose bank is `own`.
-pub fn Output.restore(edit self, own: Bank) -> List<Control> {
+// Returns what to send ahead of a program change from `source`, whose bank is `own`.
+pub fn Output.restore(edit self, source: Size, own: Bank) -> List<Control> {
   // Either kind of receiver then has the bank that it would have if it heard only this source.
   claim every real: BankSelect {
     if is_true_of(old self, real) {
@@ -77,16 +106,24 @@ pub fn Output.restore(edit self, own: Bank) -> List<Control> {
   claim every sent in result { is_bank_select(sent) }
 
   // A bank that both kinds are known to have isn't sent again.
-  claim if old @msb == own.msb
-      and old @lsb == own.lsb
-      and old @cleared_lsb is some(cleared)
+  claim if (old @msb).value_for(source) == own.msb
+      and (old @lsb).value_for(source) == own.lsb
+      and (old @cleared_lsb).value_for(source) is some(cleared)
       and cleared == alone(own, true).lsb {
     result.is_empty()
   }
 
-  wanted = Output { msb: own.msb, lsb: own.lsb, cleared_lsb: own.cleared_lsb() }
-  if self == wanted { return [] }
-  self = wanted
+  is_in_force = @msb.value_for(source) == own.msb
+    and @lsb.value_for(source) == own.lsb
+    and @cleared_lsb.value_for(source) == own.cleared_lsb()
+  if is_in_force { return [] }
+
+  self = Output {
+    msb: :known(own.msb),
+    lsb: :known(own.lsb),
+    cleared_lsb: :known(own.cleared_lsb()),
+  }
+
   msb = Control { number: select_msb, value: own.msb }
   lsb = Control { number: select_lsb, value: own.lsb }
 
@@ -105,6 +142,12 @@ pub spec fn alone(own: Bank, clears_lsb: Bool) -> BankSelect {
 
 pub spec fn is_true_of(output: Output, real: BankSelect) -> Bool {
   lsb = if real.clears_lsb { output.cleared_lsb } else { output.lsb }
-  (if output.msb is some(known) { real.msb == known } else { true })
-    and (if lsb is some(known) { real.lsb == known } else { true })
+  output.msb.is_true_of(real.msb) and lsb.is_true_of(real.lsb)
+}
+
+spec fn Half.is_true_of(self, real: Int) -> Bool {
+  match self {
+    :known(value) | :after_sysex(value, _) => real == value
+    :unknown => true
+  }
 }

@@ -49,3 +49,8 @@ test "a bank isn't sent again after its own source's SysEx" {
   stream = "0: B0 00 01 F0 7E 7F 09 01 F7 C0 05\n"
   expect merged([stream]) == stream
 }
+
+test "a source's own SysEx doesn't hide another's" {
+  expect merged(["0: B0 00 01\n2: F0 F7\n4: C0 05", "{each(1, 3)}: F0 7E 7F 09 01 F7"])
+    .ends_with("\n4: B0 00 01 20 00 C0 05\n")
+}

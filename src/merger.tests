@@ -110,6 +110,10 @@ test "a selection is sent whole, only for a value or to deselect, and only if so
   }
 }
 
+fn lacked_bank(delivery: Delivery, at: Size) -> Bool {
+  delivery.added[at].context.bank != delivery.due.meant.context.bank
+}
+
 test "a coarse value or a bank is sent again only if some receiver lacks it, and only once" (
   seed: u64,
   has_sysex: Bool,
@@ -117,13 +121,21 @@ test "a coarse value or a bank is sent again only if some receiver lacks it, and
   sources = players.performance(seed, has_sysex)
   stream = merged(sources.map(text => text[..]))
   hearings = Habits.all().map(habits => schedule.deliveries(sources, stream, habits))
+
+  // For each source, both kinds of bank on a receiver that the other sources' SysExes reset.
+  reset_hearings = List.filled_by(sources.size, own => {
+    others = sources_other_than(own, sources.size)
+    [false, true].map(
+      clears_lsb => schedule.deliveries(sources, stream, Habits { clears_lsb }, others)
+    )
+  })
+
   for at, delivery in hearings[0] {
     first = delivery.added.find_where(heard => not heard.is_selection()) else continue
     if delivery.got.is_program() {
       expect delivery.added.size == first + 2
-      expect hearings.any(
-        each => each[at].added[first].context.bank != each[at].due.meant.context.bank
-      )
+      expect hearings.any(each => lacked_bank(each[at], first))
+        or reset_hearings[delivery.due.source].any(each => lacked_bank(each[at], first))
     } else {
       expect delivery.added.size == first + 1
       expect hearings.any(

@@ -75,7 +75,7 @@ pub fn Router.route(edit self, source: Size, event: Event) -> List<Event> {
   }
 
   edit own = @sources[source]
-  sent = forward(edit @outputs, edit own.channels, event)
+  sent = forward(edit @outputs, source, edit own.channels, event)
   own.played = proof_only(own.played + [event])
   proof hears_in_parts(@stream, sent)
   @stream = proof_only(@stream + sent)
@@ -98,6 +98,7 @@ pub fn Router.selection_for(self, source: Size, event: Event) -> Selection? {
 
 fn forward(
   edit outputs: [OutputChannel; 16],
+  source: Size,
   edit own: [SourceChannel; 16],
   event: Event,
 ) -> List<Event> {
@@ -134,7 +135,7 @@ fn forward(
   match event {
     :message(message) => if midi.can_run(message.status) {
       channel = message.channel()
-      return outputs[channel].forward(edit own[channel], message)
+      return outputs[channel].forward(source, edit own[channel], message)
     }
     :real_time(byte) => if byte == midi.system_reset {
       own = [SourceChannel {}; 16]
@@ -144,16 +145,23 @@ fn forward(
       }
     }
 
-    // A SysEx may be a reset, as General MIDI System On is. Banks are left alone, since sending one
-    // again would undo a reset that its own source meant.
-    :sysex_end => for edit output in outputs { output.parameters.doubt() }
+    // A SysEx may be a reset, as General MIDI System On is.
+    :sysex_end => for edit output in outputs {
+      output.parameters.doubt()
+      output.banks.follow_sysex(source)
+    }
     :sysex_start | :sysex_data(_) => {}
   }
 
   [event]
 }
 
-fn OutputChannel.forward(edit self, edit own: SourceChannel, message: Message) -> List<Event> {
+fn OutputChannel.forward(
+  edit self,
+  source: Size,
+  edit own: SourceChannel,
+  message: Message,
+) -> List<Event> {
   require midi.can_run(message.status)
   spec on = Int(message.status) % 16
   claim passes_on(:message(message), result)
@@ -179,7 +187,7 @@ fn OutputChannel.forward(edit self, edit own: SourceChannel, message: Message) -
 
   channel = message.channel()
   if message.is_program_change() {
-    return events_on(channel, @banks.restore(own.bank)) + [Event.message(message)]
+    return events_on(channel, @banks.restore(source, own.bank)) + [Event.message(message)]
   }
 
   control = message.control() else return [Event.message(message)]
