@@ -48,16 +48,21 @@ fn Half.follow_sysex(edit self, sender: Size) {
 pub type Output { msb: Half = :known(0), lsb: Half = :known(0), cleared_lsb: Half = :known(0) }
 
 pub fn Output.new() -> Output {
-  claim every clears_lsb: Bool { is_true_of(result, BankSelect { clears_lsb }) }
+  claim every player: Size {
+    every clears_lsb: Bool { is_true_of(result, player, BankSelect { clears_lsb }) }
+  }
 
   Output {}
 }
 
 // Call this after sending a System Reset, which some receivers ignore.
 pub fn Output.doubt(edit self) {
-  claim every real: BankSelect {
-    if is_true_of(old self, real) {
-      is_true_of(self, real) and is_true_of(self, BankSelect { clears_lsb: real.clears_lsb })
+  claim every player: Size {
+    every real: BankSelect {
+      if is_true_of(old self, player, real) {
+        is_true_of(self, player, real)
+          and is_true_of(self, player, BankSelect { clears_lsb: real.clears_lsb })
+      }
     }
   }
 
@@ -68,6 +73,16 @@ pub fn Output.doubt(edit self) {
 
 // Call this after sending a SysEx, which may reset the bank.
 pub fn Output.follow_sysex(edit self, sender: Size) {
+  claim every player: Size {
+    every real: BankSelect {
+      if is_true_of(old self, player, real) {
+        is_true_of(self, player, real)
+          and (player == sender
+            or is_true_of(self, player, BankSelect { clears_lsb: real.clears_lsb }))
+      }
+    }
+  }
+
   @msb.follow_sysex(sender)
   @lsb.follow_sysex(sender)
   @cleared_lsb.follow_sysex(sender)
@@ -80,8 +95,10 @@ pub fn Output.follow(edit self, edit own: Bank, control: Control) {
     alone(own, clears_lsb) == hear_bank(alone(old own, clears_lsb), control)
   }
 
-  claim every real: BankSelect {
-    if is_true_of(old self, real) { is_true_of(self, hear_bank(real, control)) }
+  claim every player: Size {
+    every real: BankSelect {
+      if is_true_of(old self, player, real) { is_true_of(self, player, hear_bank(real, control)) }
+    }
   }
 
   if control.number == select_msb {
@@ -97,9 +114,9 @@ pub fn Output.follow(edit self, edit own: Bank, control: Control) {
 pub fn Output.restore(edit self, source: Size, own: Bank) -> List<Control> {
   // Either kind of receiver then has the bank that it would have if it heard only this source.
   claim every real: BankSelect {
-    if is_true_of(old self, real) {
+    if is_true_of(old self, source, real) {
       hear_banks(real, result) == alone(own, real.clears_lsb)
-        and is_true_of(self, hear_banks(real, result))
+        and is_true_of(self, source, hear_banks(real, result))
     }
   }
 
@@ -140,14 +157,9 @@ pub spec fn alone(own: Bank, clears_lsb: Bool) -> BankSelect {
   }
 }
 
-pub spec fn is_true_of(output: Output, real: BankSelect) -> Bool {
+// Whether the receiver holds all that the source `player` would rely on.
+pub spec fn is_true_of(output: Output, player: Size, real: BankSelect) -> Bool {
   lsb = if real.clears_lsb { output.cleared_lsb } else { output.lsb }
-  output.msb.is_true_of(real.msb) and lsb.is_true_of(real.lsb)
-}
-
-spec fn Half.is_true_of(self, real: Int) -> Bool {
-  match self {
-    :known(value) | :after_sysex(value, _) => real == value
-    :unknown => true
-  }
+  (if output.msb.value_for(player) is some(known) { real.msb == known } else { true })
+    and (if lsb.value_for(player) is some(known) { real.lsb == known } else { true })
 }

@@ -4,7 +4,7 @@ import ./gate { Arrival }
 import ./midi { Event }
 import ./order { framing_after, framing_when, same_order }
 import ./parameters { Selection }
-import ./receiver
+import ./receiver { Sent }
 import ./recording { Recording, Timed }
 import ./router { Router }
 import ./stream_text { Milliseconds }
@@ -26,8 +26,8 @@ pub type Merger { pub readonly timeline: Timeline, routes: Router }
   claim @routes.source_count() == @timeline.sent.size
   claim every source, sent in @timeline.sent { @routes.played(source) == events_in(sent) }
 
-// The events of all the turns so far.
-pub spec fn Merger.stream(self) -> [Event] { @routes.stream }
+// What went out in each turn so far.
+pub spec fn Merger.stream(self) -> [Sent] { @routes.stream }
 
 pub fn Merger.new(recordings: [Recording]) -> Merger {
   claim result.timeline.recordings == recordings and not result.timeline.is_in_sysex()
@@ -42,7 +42,8 @@ pub fn Merger.next(edit self) -> Turn? {
   claim @timeline.recordings == old @timeline.recordings
   claim if result is some(turn) {
     turn.time == @timeline.time
-      and @stream() == (old self).stream() + turn.events
+      and @stream()
+        == (old self).stream() + [Sent { source: turn.arrival.source, events: turn.events }]
       and turn.arrival.source < sent.size
       and @timeline.sent == sent.with_item_at(
         turn.arrival.source,
@@ -63,7 +64,7 @@ pub fn Merger.next(edit self) -> Turn? {
           channel,
           turn.arrival.event,
           turn.events,
-          receiver.real(habits, channel, (old self).stream()),
+          receiver.real(habits, channel, turn.arrival.source, (old self).stream()),
           receiver.meant(habits.clears_lsb, channel, events_in(sent[turn.arrival.source])),
         )
       }

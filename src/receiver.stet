@@ -76,8 +76,13 @@ pub spec fn hear_banks(before: BankSelect, controls: [Control]) -> BankSelect {
 }
 
 // Where receivers differ. `heeds` says, for each System Reset or SysEx in turn, whether the
-// receiver takes it as a reset. A SysEx that also resets the bank isn't modeled.
-pub spec data Habits { obeys_reset: Bool, clears_lsb: Bool, heeds: List<Bool> }
+// receiver takes it as a reset. A SysEx resets the bank if its turn is one of `bank_resets`.
+pub spec data Habits {
+  obeys_reset: Bool,
+  clears_lsb: Bool,
+  heeds: List<Bool>,
+  bank_resets: List<Int> = [],
+}
 
 // One channel of a receiver that hears whole streams, with the resets that it has yet to heed.
 pub spec data State { parameters: Receiver, bank: BankSelect, heeds: List<Bool> = [] }
@@ -132,9 +137,22 @@ pub spec fn hear_events(before: State, channel: Int, events: [Event]) -> State {
   hear_event(hear_events(before, channel, events[..events.size - 1]), channel, last)
 }
 
-// What a channel holds after the merged stream.
-pub spec fn real(habits: Habits, channel: Int, stream: [Event]) -> State {
-  hear_events(power_up(habits), channel, stream)
+pub spec fn with_bank_reset(state: State) -> State {
+  State { ..state, bank: BankSelect { clears_lsb: state.bank.clears_lsb } }
+}
+
+// What went out in one source's turn.
+pub spec data Sent { source: Int, events: List<Event> }
+
+// What a channel holds after the merged stream, if no SysEx of `player`'s own has reset the bank.
+pub spec fn real(habits: Habits, channel: Int, player: Int, stream: [Sent]) -> State {
+  claim result.bank.clears_lsb == habits.clears_lsb
+
+  last = stream.last() else return power_up(habits)
+  turn = stream.size - 1
+  after = hear_events(real(habits, channel, player, stream[..turn]), channel, last.events)
+  may_reset = last.source != player and last.events.last() is some(:sysex_end)
+  if may_reset and habits.bank_resets.has(turn) { with_bank_reset(after) } else { after }
 }
 
 // What a source means a channel to hold: it has the receiver to itself, its resets are obeyed, and

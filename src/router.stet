@@ -1,12 +1,10 @@
 // Keeps what each source has selected on each channel, and what the merged stream has.
-part proofs/router
-
 import ./banks { Bank }
 import ./midi { Channel, Control, Event, Message }
 import ./parameters { Selection }
 import ./receiver {
-  Habits, State, control_on, hear_events, hear_meant, is_bank_select, is_program_on, is_selection,
-  is_value, meant, real, target,
+  Habits, Sent, State, control_on, hear_events, hear_meant, is_bank_select, is_program_on,
+  is_selection, is_value, meant, real, target, with_bank_reset,
 }
 
 type SourceChannel { selection: Selection = Selection.new(), bank: Bank = Bank.new() }
@@ -30,10 +28,14 @@ type OutputChannel {
 pub type Router {
   sources: List<Source>,
   outputs: [OutputChannel; 16] = [OutputChannel {}; 16],
-  pub readonly stream: ProofOnly<List<Event>> = proof_only([]),
+  pub readonly stream: ProofOnly<List<Sent>> = proof_only([]),
 }
   claim every channel in 0..16 {
-    every habits: Habits { @outputs[channel].is_true_of(real(habits, channel, @stream)) }
+    every habits: Habits {
+      every player: Size {
+        @outputs[channel].is_true_of(player, real(habits, channel, player, @stream))
+      }
+    }
   }
 
 pub spec fn Router.source_count(self) -> Int { @sources.size }
@@ -63,13 +65,14 @@ pub fn Router.route(edit self, source: Size, event: Event) -> List<Event> {
         channel,
         event,
         result,
-        real(habits, channel, old @stream),
+        real(habits, channel, source, old @stream),
         meant(habits.clears_lsb, channel, (old self).played(source)),
       )
     }
   }
 
-  claim @stream == old @stream + result and @source_count() == (old self).source_count()
+  claim @stream == old @stream + [Sent { source, events: result }]
+  claim @source_count() == (old self).source_count()
   claim every each in 0..@source_count() {
     @played(each) == (old self).played(each) + if each == source { [event] } else { [] }
   }
@@ -77,8 +80,7 @@ pub fn Router.route(edit self, source: Size, event: Event) -> List<Event> {
   edit own = @sources[source]
   sent = forward(edit @outputs, source, edit own.channels, event)
   own.played = proof_only(own.played + [event])
-  proof hears_in_parts(@stream, sent)
-  @stream = proof_only(@stream + sent)
+  @stream = proof_only(@stream + [Sent { source, events: sent }])
   sent
 }
 
@@ -112,15 +114,21 @@ fn forward(
 
   claim every channel in 0..16 {
     every before: State {
-      if (old outputs)[channel].is_true_of(before) {
-        outputs[channel].is_true_of(hear_events(before, channel, result))
+      every player: Size {
+        if (old outputs)[channel].is_true_of(player, before) {
+          after = hear_events(before, channel, result)
+          outputs[channel].is_true_of(player, after)
+            and (event is not :sysex_end
+              or player == source
+              or outputs[channel].is_true_of(player, with_bank_reset(after)))
+        }
       }
     }
   }
 
   claim every channel in 0..16 {
     every before: State {
-      if (old outputs)[channel].is_true_of(before) {
+      if (old outputs)[channel].is_true_of(source, before) {
         keeps_meaning(
           channel,
           event,
@@ -170,11 +178,15 @@ fn OutputChannel.forward(
   }
 
   claim every before: State {
-    if (old self).is_true_of(before) { @is_true_of(hear_events(before, on, result)) }
+    every player: Size {
+      if (old self).is_true_of(player, before) {
+        @is_true_of(player, hear_events(before, on, result))
+      }
+    }
   }
 
   claim every before: State {
-    if (old self).is_true_of(before) {
+    if (old self).is_true_of(source, before) {
       keeps_meaning(on, :message(message), result, before, (old own).alone(before.bank.clears_lsb))
     }
   }
@@ -254,6 +266,7 @@ spec fn SourceChannel.alone(self, clears_lsb: Bool) -> State {
   State { parameters: parameters.alone(@selection), bank: banks.alone(@bank, clears_lsb) }
 }
 
-spec fn OutputChannel.is_true_of(self, state: State) -> Bool {
-  parameters.is_true_of(@parameters, state.parameters) and banks.is_true_of(@banks, state.bank)
+spec fn OutputChannel.is_true_of(self, player: Size, state: State) -> Bool {
+  parameters.is_true_of(@parameters, state.parameters)
+    and banks.is_true_of(@banks, player, state.bank)
 }
