@@ -65,6 +65,26 @@ pub fn Decoder.read(edit self, byte: u8) -> Step {
     }
   }
 
+  // Only a channel message leaves its status to the next, and any system status ends that.
+  claim if result.event is some(:message(message)) {
+    if message.status <= 0xEF { held(self) == [message.status] } else { self is :idle }
+  }
+
+  claim if byte is 0xF4..=0xF7 { self is :idle }
+
+  // No event is made up, and no byte that was kept is reported.
+  claim if result.event is some(event) {
+    match event {
+      :message(_) => byte < 0x80 or byte == 0xF6
+      :real_time(_) => byte >= 0xF8
+      :sysex_start => byte == 0xF0
+      :sysex_data(_) => byte < 0x80 and old self is :in_sysex
+      :sysex_end => false
+    }
+  }
+
+  claim if result.damage is not none { result.event is none and self is :idle }
+
   if RealTime.of(byte) is some(real_time) { return Step { event: :real_time(real_time) } }
   if Data.of(byte) is some(value) { return @read_data(value) }
   @read_status(byte)

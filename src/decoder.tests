@@ -36,6 +36,14 @@ test "system common messages have their own sizes, and end a running status" {
     == Decoded { events: [message(0xC0, 1), message(0xF3, 2)], damage: [:no_status] }
 }
 
+test "no status runs on after any system status" {
+  system: List<u8> =
+    each([0xF0, 0xF7], [0xF1, 1], [0xF2, 1, 2], [0xF3, 1], [0xF4], [0xF5], [0xF6], [0xF7])
+  bytes: List<u8> = [0xC0, 5] + system
+  before = decode(bytes)
+  expect decode(bytes + [6]) == Decoded { ..before, damage: before.damage + [:no_status] }
+}
+
 test "a clock comes out ahead of the message that it interrupts" {
   expect decode([0x90, 0xF8, 60, 0xF8, 100])
     == Decoded { events: [:real_time(0xF8), :real_time(0xF8), message(0x90, 60, 100)] }
