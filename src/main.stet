@@ -19,6 +19,7 @@ type Sources = List<cli.File> where it.size > 0
 type Failure = bad_input(LogLine) | write_failed(LogLine)
 
 claim never uses files except [files.read, io.save_or_print]
+claim never uses io.save_or_print except [run]
 
 spec fn is_checked(source: cli.File, out: cli.File) -> Bool {
   any io.is_same_file(first, second) returned is_same {
