@@ -14,6 +14,12 @@
 - The merger doesn't look inside a SysEx, so a source's own General MIDI System On doesn't make it
   forget that source's parameter or bank, and either may be sent again. Should the GM, GS and XG resets
   count as a System Reset? Some of them leave a bank other than 0, as on the drum channel.
+- A value's halves are taken in MIDI's order, coarse and then fine. Some senders give the fine half
+  first, and it isn't sent again if another source gets between the two. Should an option allow for that?
+- Controllers 84 and 88 modify the next note-on, which may be another source's on the same channel.
+  They're passed on as they are, since they may be plain knobs. Should they wait for their own note?
+- A SysEx that lacks its F7 holds the other sources' notes until its source's next status byte or the
+  end of its file, however long that is. Should it end at its last data byte?
 
 ## Rules that must always hold
 1. Every value reaches the parameter that its own controller selected.
