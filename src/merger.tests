@@ -1,5 +1,6 @@
-import ./helpers { merged }
+import ./helpers { merged, recording_of }
 import ./model { Habits, Parameter }
+import ./outputs
 import ./players
 import ./schedule { Delivery }
 
@@ -157,4 +158,14 @@ test "any bytes at all make a well-formed stream" (sources: [List<(u8, u8)>; 3])
   })
 
   _ = model.hear(merged(texts.map(text => text[..])))
+}
+
+test "a SysEx that lacks its F7 gives the stream and the list that it would with one, among any bytes" (
+  seed: u64,
+) {
+  sources = players.noise(seed)
+  names = List.filled_by(sources.size, source => "source {source}")
+  lacking = sources.map(text => recording_of(text))
+  whole = sources.map(text => recording_of(schedule.with_every_f7(text)))
+  expect outputs.merge(lacking, names, :timed) == outputs.merge(whole, names, :timed)
 }

@@ -56,7 +56,10 @@ fn random_message(edit rng: Rng, style: Style) -> List<Int> {
     :cue => if rng.below(2) == 0 { [0xF2, first, value] } else { [0xF3, value] }
     :common => if rng.below(2) == 0 { [0xF1, value] } else { [0xF6] }
     :system_reset => [0xFF]
-    :sysex => [0xF0] + List.filled_by(rng.below(21), _ => rng.below(128)) + [0xF7]
+    :sysex => {
+      unended: List<Int> = [0xF0] + List.filled_by(rng.below(21), _ => rng.below(128))
+      if rng.below(4) == 0 { unended } else { unended + [0xF7] }
+    }
   }
 }
 
@@ -85,4 +88,20 @@ pub fn performance(seed: u64, has_sysex: Bool) -> List<Text> {
   var rng = random.new(seed)
   style = random_style(edit rng, has_sysex)
   List.filled_by(pick(edit rng, [1, 2, 3, 3, 3, 4]), _ => play(edit rng, style))
+}
+
+// Bytes of every kind in no sensible order, several to a line, with many pieces of SysEx.
+pub fn noise(seed: u64) -> List<Text> {
+  bytes = [0xF0, 0xF0, 0xF7, 0x00, 0x01, 0x7F, 0xF8, 0xFA, 0xFE, 0xFF, 0x80, 0xC0, 0xF3, 0xF4, 0xF6]
+  var rng = random.new(seed)
+  List.filled_by(1 + rng.below(3), _ => {
+    var text = "", time = 0
+    for _ in 0..rng.below(20) {
+      time += rng.below(3)
+      line = List.filled_by(rng.below(5), _ => pick(edit rng, bytes).hex(2))
+      text.add("{time}: {line.join(" ")}\n")
+    }
+
+    text
+  })
 }

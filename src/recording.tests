@@ -101,6 +101,8 @@ table LineKind      | text: Str        | is_damaged: Bool {
   clock             | "0: F8"          | false
   note              | "0: 90 3C 64"    | false
   sysex             | "0: F0 7D F7"    | false
+  open_sysex        | "0: F0 7D F8"    | false
+  lone_f0           | "0: F0"          | false
   lone_status       | "0: C0"          | true
   half_note         | "0: 90 3C F8"    | true
   half_running_note | "0: 90 3C 64 3E" | true
@@ -110,11 +112,16 @@ table LineKind      | text: Str        | is_damaged: Bool {
 }
 
 test "just the damaged lines are reported, in order" (kinds: List<LineKind>) {
-  var text = "", damaged = List<Int>()
+  var text = "", damaged = List<Int>(), open_sysex: Int? = none
   for at, kind in kinds {
     text.add("{kind.text}\n")
-    if kind.is_damaged { damaged.push(at + 1) }
+    if kind is :comment | :silence | :clock { continue }
+    ends_sysex = kind is :stray_end and open_sysex is not none
+    if kind.is_damaged and not ends_sysex { damaged.push(at + 1) }
+    open_sysex = if kind is :open_sysex | :lone_f0 { at + 1 } else { none }
   }
+
+  if open_sysex is some(line) { damaged.push(line) }
 
   var reported = recording_of(text).warnings.map(warning => Int(warning.line))
   reported.dedup()

@@ -8,6 +8,29 @@ pub data Due { time: Int, source: Int, meant: Heard }
 fn is_clock(event: Due) -> Bool { event.meant.bytes[0] is 0xF8..=0xFE }
 fn holds_clocks(event: Due) -> Bool { event.meant.bytes[0] is 0xF2 | 0xF3 | 0xFF }
 
+// The source as it would be if each SysEx that lacks its F7 had one straight after its last data
+// byte, or after its F0 if it has no data.
+pub fn with_every_f7(source: Str) -> Text {
+  var arrivals = List<(Str, Int)>()
+  for line in source.lines() {
+    (time, some(bytes)) = line.cut(':') else panic("a line has no colon")
+    for word in bytes.words() {
+      arrivals.push((time, word.parse_digits(16) else panic("bad byte")))
+    }
+  }
+
+  var text = "", status = 0
+  for at, (time, byte) in arrivals {
+    text.add("{time}: {byte.hex(2)}\n")
+    if byte >= 0xF8 { continue }
+    if byte >= 0x80 { status = byte }
+    next = arrivals[at + 1..].first_where(((_, later)) => later < 0xF8)
+    if status == 0xF0 and next is not some((_, 0..=0x7F | 0xF7)) { text.add("{time}: F7\n") }
+  }
+
+  text
+}
+
 // Finds what may go next among the waiting events, which are in the order that they arrived.
 fn find_next(waiting: [Due], sysex_source: Int?) -> Int? {
   holder = sysex_source else return if waiting.is_empty() { none } else { 0 }
@@ -24,7 +47,9 @@ fn find_next(waiting: [Due], sysex_source: Int?) -> Int? {
 fn schedule(sources: [Text], habits: Habits) -> List<Due> {
   var arrivals = List<Due>()
   for source, text in sources {
-    for meant in model.hear(text, habits) { arrivals.push(Due { time: meant.time, source, meant }) }
+    for meant in model.hear(with_every_f7(text), habits) {
+      arrivals.push(Due { time: meant.time, source, meant })
+    }
   }
 
   var waiting = List<Due>(), sent = List<Due>(), sysex_source: Int? = none
