@@ -18,17 +18,18 @@
   first, and it isn't sent again if another source gets between the two. Should an option allow for that?
 - Controllers 84 and 88 modify the next note-on, which may be another source's on the same channel.
   They're passed on as they are, since they may be plain knobs. Should they wait for their own note?
-- A SysEx that lacks its F7 holds the other sources' notes until its source's next status byte or the
-  end of its file, however long that is. Should it end at its last data byte?
 
 ## Rules that must always hold
 1. Every value reaches the parameter that its own controller selected.
 2. A message without a status byte never takes on the status of another controller's message.
 3. A clock byte never disturbs a partly read message.
-4. Nothing but real-time bytes gets inside a system-exclusive message (SysEx).
+4. Nothing but real-time bytes gets inside a system-exclusive message (SysEx), and none of its data is
+   lost.
 5. No note or change that I played is lost, sent early or put out of order, and I'm told of any
    damaged bytes that were left out.
 6. A run never overwrites my recordings, or leaves half of a merged stream.
+7. A SysEx that lacks its F7 gives the same merged stream and list as it would with an F7 straight
+   after its last data byte.
 
 ## Other rules
 - Lines end with LF or CR LF. A source with a CR in the middle of a line is refused.
@@ -49,8 +50,9 @@
   behind its own waiting System Reset, Song Position or Song Select.
 - A System Reset doesn't disturb a partly read message either, but the merged stream gives a status
   after it. The undefined real-time bytes F9 and FD are passed on.
-- A SysEx that another status byte ends is given its F7. So is one that's still open at the last time
-  in its file, which counts as damage.
+- A SysEx lacks its F7 if its source's next status byte, apart from real-time ones, is any other, or
+  if its file ends first. Only the second counts as damage, which is reported on the line of its last
+  data byte, or of its F0 if it has none.
 - The other kinds of damage are left out: data with no status, a message that's cut short, a stray F7,
   and the undefined F4 and F5. A message that's cut short is reported on the line of its last byte.
 - Bytes take no time to send, so the merged stream may be denser than a cable could carry.

@@ -20,10 +20,10 @@ pub type Decoder =
   | half_read(TwoByteStatus, Data)
   | in_sysex
 
-// What one byte did. A status byte can end the message before it, and then `ended` and `lost` are
-// about that message.
+// What one byte did. A status byte can break off the SysEx or the message before it, and then
+// `sysex_lacks_end` and `lost` are about that one.
 pub data Step {
-  ended: Event? = none,
+  sysex_lacks_end: Bool = false,
   lost: Damage? = none,
   event: Event? = none,
   damage: Damage? = none,
@@ -40,7 +40,9 @@ pub fn Decoder.read(edit self, byte: u8) -> Step {
     self is :in_sysex and result == Step { event: :sysex_data(byte) }
   }
 
-  claim (result.ended == :sysex_end) == (old self is :in_sysex and 0x80 <= byte < 0xF8)
+  // Its own F7 ends it, and any other status byte shows that it has none.
+  claim (result.event == :sysex_end) == (old self is :in_sysex and byte == 0xF7)
+  claim result.sysex_lacks_end == (old self is :in_sysex and 0x80 <= byte < 0xF7)
 
   // A data byte joins the message under way, with this source's own status, or else it's reported.
   claim if byte < 0x80 and old self is not :in_sysex {
@@ -79,7 +81,7 @@ pub fn Decoder.read(edit self, byte: u8) -> Step {
       :real_time(_) => byte >= 0xF8
       :sysex_start => byte == 0xF0
       :sysex_data(_) => byte < 0x80 and old self is :in_sysex
-      :sysex_end => false
+      :sysex_end => byte == 0xF7
     }
   }
 
@@ -104,13 +106,17 @@ fn Decoder.interrupted(self) -> Step {
   match self {
     :idle | :running(_) => Step {}
     :begun(_) | :half_read(_, _) => Step { lost: :cut_short }
-    :in_sysex => Step { ended: :sysex_end }
+    :in_sysex => Step { sysex_lacks_end: true }
   }
 }
 
 fn Decoder.read_status(edit self, byte: u8) -> Step {
+  if self is :in_sysex and byte == midi.end_of_sysex {
+    self = :idle
+    return Step { event: :sysex_end }
+  }
+
   var step = @interrupted()
-  was_in_sysex = self is :in_sysex
   self = :idle
   if Status.of(byte) is some(status) {
     if midi.data_size(status) == 0 {
@@ -123,7 +129,7 @@ fn Decoder.read_status(edit self, byte: u8) -> Step {
     step.event = :sysex_start
   } else if byte != midi.end_of_sysex {
     step.damage = :undefined_status
-  } else if not was_in_sysex {
+  } else {
     step.damage = :stray_end
   }
 

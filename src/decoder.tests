@@ -1,7 +1,7 @@
 data Decoded { events: List<Event> = [], damage: List<Damage> = [] }
 
 fn Decoded.add(edit self, step: Step) {
-  if step.ended is some(event) { @events.push(event) }
+  if step.sysex_lacks_end { @events.push(:sysex_end) }
   if step.lost is some(damage) { @damage.push(damage) }
   if step.event is some(event) { @events.push(event) }
   if step.damage is some(damage) { @damage.push(damage) }

@@ -84,6 +84,5 @@ pub fn reads_back(edit encoder: Encoder, edit receiver: Decoder, event: Event) -
   if not 1 <= bytes.size <= 3 { return false }
   if bytes.size == 3 and receiver.read(bytes[0]) != Step {} { return false }
   if bytes.size >= 2 and receiver.read(bytes[bytes.size - 2]) != Step {} { return false }
-  expected = if event is :sysex_end { Step { ended: event } } else { Step { event } }
-  receiver.read(bytes[bytes.size - 1]) == expected and encoder.is_in_step_with(receiver)
+  receiver.read(bytes[bytes.size - 1]) == Step { event } and encoder.is_in_step_with(receiver)
 }

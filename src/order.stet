@@ -59,3 +59,8 @@ pub proof fn clock_may_pass(ahead: [Timed], behind: [Timed]) {
   require timing(ahead).size == 0, behind.size > 0, is_clock(behind[0].event)
   claim same_order([behind[0]] + (ahead + behind[1..]), ahead + behind)
 }
+
+pub proof fn real_time_keeps_framing(events: [Timed], more: [Timed]) {
+  require every each in more { each.event is :real_time(_) }
+  claim framing(events + more) == framing(events)
+}

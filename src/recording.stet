@@ -21,8 +21,8 @@ pub type Recording {
 // A recording so far, which may stop inside a SysEx.
 type Draft { events: List<Timed> = [], warnings: List<Warning> = [] }
 
-// `message_line` is the last line with a byte that isn't real-time. A message that is cut short
-// broke off there, though only a later line may show it.
+// `message_line` is the last line with a byte that isn't real-time. A message or a SysEx that is
+// left unfinished broke off there, though only a later line may show it.
 pub type Reader {
   draft: Draft = Draft {},
   decoder: Decoder = :idle,
@@ -50,15 +50,33 @@ pub fn Reader.add_line(edit self, line: [u8]) {
 
 pub fn Reader.finish(take self) -> Recording {
   var draft = take @draft
-  draft.add(@decoder.finish(), @time, @line, @message_line)
+  draft.add(@decoder.finish(), @time, @message_line, @message_line)
   Recording { events: take draft.events, warnings: take draft.warnings }
 }
 
 fn Draft.add(edit self, step: Step, time: Milliseconds, line: Size, message_line: Size) {
-  if step.ended is some(event) { @events.push(Timed { time, event }) }
+  if step.sysex_lacks_end { @end_sysex() }
   if step.lost is some(damage) { @warn(Warning { line: message_line, damage }) }
   if step.event is some(event) { @events.push(Timed { time, event }) }
   if step.damage is some(damage) { @warn(Warning { line, damage }) }
+}
+
+// Gives the open SysEx an F7 where its data stopped, ahead of any real-time bytes since.
+fn Draft.end_sysex(edit self) {
+  claim every time: Milliseconds {
+    if (old self).has_reached(:in_sysex, time) { @has_reached(:idle, time) }
+  }
+
+  last = @events.find_last_where(each => each.event is not :real_time(_))
+    else panic("an open SysEx has its F0")
+  end = Timed { time: @events[last].time, event: :sysex_end }
+  spec sysex = @events[..last + 1]
+  spec since = @events[last + 1..]
+  prove @events == sysex + since
+  proof order.real_time_keeps_framing(sysex, since)
+  proof order.real_time_keeps_framing(sysex + [end], since)
+  @events.insert(last + 1, end)
+  prove @events == sysex + [end] + since
 }
 
 // A run of bytes with the same damage on one line gets one warning.

@@ -11,11 +11,14 @@ test "a message may span lines, and arrives with its last byte" {
   }
 }
 
-test "a SysEx that never ends is closed at the last time in its file" {
+test "a SysEx that never ends is closed and reported where its data stops" {
   expect recording_of("1: F0\n4:") == Recording {
-    events: [Timed { time: 1, event: :sysex_start }, Timed { time: 4, event: :sysex_end }],
-    warnings: [Warning { line: 2, damage: :unended_sysex }],
+    events: [Timed { time: 1, event: :sysex_start }, Timed { time: 1, event: :sysex_end }],
+    warnings: [Warning { line: 1, damage: :unended_sysex }],
   }
+
+  expect recording_of("0: F0 7D 01\n100: FE").warnings
+    == [Warning { line: 1, damage: :unended_sysex }]
 }
 
 test "damage is reported by line, once for each run of it" {
