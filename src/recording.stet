@@ -1,4 +1,6 @@
 // Decodes one source's file, a line at a time.
+part proofs/recording
+
 import ./decoder { Damage, Decoder, Step }
 import ./midi { Event, RealTime }
 import ./order { framing, framing_when, is_in_time_order }
@@ -40,15 +42,29 @@ pub fn Reader.add_line(edit self, line: [u8]) {
   chunk = content else return
   if chunk.time < @time { fail BadLine { line: @line, mistake: :time_goes_back } }
   @time = chunk.time
-  for byte in chunk.bytes {
-    invariant @draft.has_reached(@decoder, @time)
+  for byte in chunk.bytes { @add_byte(byte) }
+}
 
-    @draft.add(@decoder.read(byte), @time, @line, @message_line)
-    if RealTime.of(byte) is none { @message_line = @line }
+fn Reader.add_byte(edit self, byte: u8) {
+  spec before = old @draft.events
+  claim is_kept(before, @draft.events)
+
+  // A SysEx's data and its own F7 keep their times, however long it has paused.
+  claim if old @decoder is :in_sysex and byte < 0x80 {
+    @draft.events == before + [Timed { time: @time, event: :sysex_data(byte) }]
   }
+
+  claim if old @decoder is :in_sysex and byte == 0xF7 {
+    @draft.events == before + [Timed { time: @time, event: :sysex_end }]
+  }
+
+  @draft.add(@decoder.read(byte), @time, @line, @message_line)
+  if RealTime.of(byte) is none { @message_line = @line }
 }
 
 pub fn Reader.finish(take self) -> Recording {
+  claim is_kept(old @draft.events, result.events)
+
   var draft = take @draft
   draft.add(@decoder.finish(), @time, @message_line, @message_line)
   Recording { events: take draft.events, warnings: take draft.warnings }
@@ -63,6 +79,7 @@ fn Draft.add(edit self, step: Step, time: Milliseconds, line: Size, message_line
 
 // Gives the open SysEx an F7 where its data stopped, ahead of any real-time bytes since.
 fn Draft.end_sysex(edit self) {
+  claim is_kept(old @events, @events)
   claim every time: Milliseconds {
     if (old self).has_reached(:in_sysex, time) { @has_reached(:idle, time) }
   }
