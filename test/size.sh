@@ -25,3 +25,19 @@ grep -q "SysEx of $((2 * count + 2)) bytes" list
 [ "$(grep -c 'NRPN 1/8 coarse.*waited' list)" = $count ]
 [ "$(grep -c ': 01 02 F8$' merged)" = $((count - 1)) ]
 echo "the two merges took $(( $(date +%s) - start )) s"
+
+# Without its F7, the same SysEx holds nothing up once its data stops, through ten minutes of active
+# sensing. Nor do ten minutes of short ones.
+awk -v n=$count 'BEGIN {
+  print "0: F0"
+  for (t = 1; t <= n; t++) print "0: 01 02"
+  for (t = 1; t <= n; t++) print t ": FE"
+  print n ": F6"
+}' > unended
+awk -v n=$count 'BEGIN { for (t = 1; t <= n; t++) print t ": F0 7D FE"; print n ": F6" }' > short
+
+"$PROGRAM" unended short a -o merged > list
+grep -q " 0.000  unended .*SysEx of $((2 * count + 2)) bytes" list
+[ "$(grep -c 'SysEx of 3 bytes' list)" = $count ]
+[ "$(grep -c 'NRPN 1/8 coarse' list)" = $count ]
+[ "$(grep -c waited list)" = 0 ]
