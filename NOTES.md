@@ -1,23 +1,7 @@
 # Notes
 
 ## Open questions
-- SPEC.md names no file format. A timed stream is text here, with lines such as `12.5: 90 3C 64`, and
-  the merged stream has the same form. Should Standard MIDI Files be read too?
-- Two sources may play the same key, or turn the same controller, on the same channel. Both are passed
-  on as they are, so one source's note-off ends the other's note, as it does with a hardware merger.
-  Should a note last until both have let go?
-- Controllers 33 to 63 may be the fine halves of 1 to 31, or knobs of their own, and the bytes don't
-  say which. Apart from data entry (6 and 38), they're passed on as they are, so two sources that turn
-  the same 14-bit controller can mix their halves. Should an option pair them?
-- If two sources send clocks, both are passed on, and a receiver sees their tempos added. Should only
-  one source keep time?
-- The merger doesn't look inside a SysEx, so a source's own General MIDI System On doesn't make it
-  forget that source's parameter or bank, and either may be sent again. Should the GM, GS and XG resets
-  count as a System Reset? Some of them leave a bank other than 0, as on the drum channel.
-- A value's halves are taken in MIDI's order, coarse and then fine. Some senders give the fine half
-  first, and it isn't sent again if another source gets between the two. Should an option allow for that?
-- Controllers 84 and 88 modify the next note-on, which may be another source's on the same channel.
-  They're passed on as they are, since they may be plain knobs. Should they wait for their own note?
+None.
 
 ## Rules that must always hold
 1. Every value reaches the parameter that its own controller selected.
