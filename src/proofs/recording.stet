@@ -32,7 +32,6 @@ pub fn ends_as_if_sent(
   for at, (time, byte) in pause {
     invariant lacking.decoder is :in_sysex and lacking.draft.events == sysex + timed(pause[..at])
     invariant whole.decoder is :idle and whole.draft.events == ended + timed(pause[..at])
-    invariant lacking.time == whole.time
 
     wait_until(time, edit lacking, edit whole)
     lacking.add_byte(byte)
