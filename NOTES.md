@@ -1,7 +1,9 @@
 # Notes
 
 ## Open questions
-None.
+- Should a MIDI file with more tracks than its header counts be merged? It's refused as broken for
+  now, since skipping the extra tracks would lose their notes. So is one with stray bytes after its
+  last chunk, which looks like a file that was cut short.
 
 ## Rules that must always hold
 1. Every value reaches the parameter that its own controller selected.
@@ -11,9 +13,12 @@ None.
    lost.
 5. No note or change that I played is lost, sent early or put out of order, and I'm told of any
    damaged bytes that were left out.
-6. A run never overwrites my recordings, or leaves half of a merged stream.
+6. A run never overwrites my recordings, or leaves half a file.
 7. A SysEx that lacks its F7 gives the same merged stream and list as it would with an F7 straight
    after its last data byte.
+8. A MIDI file that it writes is valid, and plays each message of the merged stream once, in the order
+   they end, never early and under 0.02 ms late, however long the take.
+9. A track merges exactly as a text source with the same bytes at the same times would.
 
 ## Other rules
 - Lines end with LF or CR LF. A source with a CR in the middle of a line is refused.
@@ -42,3 +47,22 @@ None.
 - Bytes take no time to send, so the merged stream may be denser than a cable could carry.
 - The list leaves out clocks, active sensing, time code, F9, FD and selections. It numbers channels
   from 1 and programs from 0, and calls key 60 C4.
+
+## MIDI files
+- A track that has no MIDI bytes, such as a tempo track, still has its number.
+- A channel event always gives its status, even one that the file omits. So it ends a SysEx that lacks
+  its F7, and cuts short a message that an F7 event began.
+- A track's damage is reported at the time of the byte whose line would be reported, as in
+  `take.mid#2: at 5.209 ms: …`. A run of the same damage at one time is reported once.
+- An offset is decimal and counts from 0. It's that of the wrong field's first byte, or of the first
+  byte that's missing.
+- A header is impossible if it's under 6 bytes, or has a format above 2, no tracks, format 0 with
+  several, 0 ticks to a quarter note or a frame, or another frame rate. A longer one's rest is skipped.
+- A tempo is impossible if it's 0 or isn't 3 bytes long, even with SMPTE timing. A delta time or a
+  length is impossible if it takes over 4 bytes, and so is an End of Track whose length isn't 0.
+- An event is impossible if it begins with F1 to F6 or F8 to FE, omits a status that its track never
+  gave, or has a data byte or a meta type above 7F.
+- MIDI bytes later than a text source's time can be (about 292,000 years) are refused, with their offset.
+- In a file that's written, a silence counts from the start or the event before, so it includes the
+  time that a SysEx takes to arrive.
+- A SysEx of over 256 MB or a track of over 4 GB is refused too, since a MIDI file can't hold it.
