@@ -1,3 +1,4 @@
+import codec
 import ./outputs
 import ./recording { Recording }
 
@@ -11,4 +12,9 @@ pub fn recording_of(text: Str) -> Recording {
 pub fn merged(sources: [Str]) -> Text {
   names: List<Text> = List.filled(sources.size, "source")
   outputs.merge(sources.map(text => recording_of(text)), names, :timed).stream.utf8_lossy()
+}
+
+// The bytes that these digits spell. Spaces and line ends are only for the eye.
+pub fn hex(digits: Str) -> List<u8> {
+  codec.from_hex(digits.words().list().join("")) else panic("expected pairs of hex digits")
 }

@@ -1,0 +1,11 @@
+// A MIDI file's delta times and lengths. Each takes one to four bytes of seven bits, highest first,
+// and every byte but the last has its top bit set.
+
+pub type Quantity = Int where 0 <= it <= 0x0FFF_FFFF
+
+pub fn write(value: Quantity, edit bytes: List<u8>) {
+  if value >= 0x20_0000 { bytes.push(u8(0x80 + value / 0x20_0000)) }
+  if value >= 0x4000 { bytes.push(u8(0x80 + value / 0x4000 % 0x80)) }
+  if value >= 0x80 { bytes.push(u8(0x80 + value / 0x80 % 0x80)) }
+  bytes.push(u8(value % 0x80))
+}
