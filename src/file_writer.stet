@@ -1,5 +1,6 @@
 // Builds a Standard MIDI File of format 0 from the merged events.
 import ./midi { Event, Message, Status }
+import ./order { framing_after, framing_when }
 import ./quantity { Quantity }
 import ./stream_text { Milliseconds, time_text }
 
@@ -34,11 +35,12 @@ const end_of_track: [u8] = [0x00, 0xFF, 0x2F, 0x00]
 const escape: u8 = 0xF7
 
 // `tick` is the last event's, and `running` is its status if it was a channel event. `sysex` has
-// what has followed the F0 of a SysEx that hasn't ended yet.
+// what has followed the F0 of the latest SysEx.
 pub type FileWriter {
   events: List<u8> = [],
   tick: Int = 0,
   running: Status? = none,
+  pub readonly is_in_sysex: Bool = false,
   sysex: List<u8> = [],
 }
 
@@ -46,15 +48,25 @@ pub fn FileWriter.new() -> FileWriter { FileWriter {} }
 
 // Add events in order of time.
 pub fn FileWriter.add(edit self, time: Milliseconds, event: Event) {
+  // Every caller has to prove that nothing but a real-time byte comes while a SysEx is held back.
+  proved require framing_after(framing_when(@is_in_sysex), event) is not :broken
+  claim if succeeds {
+    framing_when(@is_in_sysex) == framing_after(framing_when(old @is_in_sysex), event)
+  }
+
   match event {
     :message(message) => @add_message(time, message)
     :real_time(byte) => {
       @begin_system_event(time, escape, 1)
       @events.push(byte)
     }
-    :sysex_start => @sysex.clear()
+    :sysex_start => {
+      @is_in_sysex = true
+      @sysex.clear()
+    }
     :sysex_data(value) => @sysex.push(value)
     :sysex_end => {
+      @is_in_sysex = false
       @sysex.push(midi.end_of_sysex)
       size = Quantity.of(@sysex.size) else fail TooLong.sysex(time)
       @begin_system_event(time, midi.start_of_sysex, size)
@@ -64,6 +76,8 @@ pub fn FileWriter.add(edit self, time: Milliseconds, event: Event) {
 }
 
 pub fn FileWriter.finish(self) -> List<u8> {
+  proved require not @is_in_sysex
+
   size = u32.of(opening_tempo.size + @events.size + end_of_track.size) else fail TooLong.track
   concat([header, "MTrk", size.be_bytes(), opening_tempo, @events, end_of_track])
 }

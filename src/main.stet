@@ -3,12 +3,13 @@ import io
 import printf
 import ./outputs
 import ./recording { BadLine, Recording }
+import ./stream_writer { Format }
 
 // Merges timed MIDI byte streams into one, and prints its notes and parameter changes. Each line of
 // a stream has a time in milliseconds and the bytes that arrive then, as in "12.5: 90 3C 64".
 data Options {
   sources: Sources,
-  out: cli.File,  // write the merged stream to FILE
+  out: cli.File,  // write the merged stream to FILE, as a MIDI file if that ends in .mid or .midi
   raw: Bool,      // write it as bare MIDI bytes, with no times
 }
 
@@ -37,6 +38,19 @@ fn read_source(source: cli.File) -> Recording {
   }
 
   reader.finish()
+}
+
+fn output_format(options: Options) -> Format {
+  name = options.out.text().lower_ascii()
+  if not name.ends_with(".mid") and not name.ends_with(".midi") {
+    return if options.raw { :raw } else { :timed }
+  }
+
+  if options.raw {
+    fail Failure.bad_input("{options.out}: --raw can't write a MIDI file")
+  }
+
+  :midi_file
 }
 
 fn is_out(path: Path, out: cli.File) -> Bool {
@@ -80,13 +94,17 @@ fn run(options: Options) -> u8 {
       and every source in options.sources { is_checked(source, options.out) }
   }
 
+  format = output_format(options)
   recordings = options.sources.map(source => read_source(source))
   for source in options.sources { refuse_to_overwrite(source, options.out) }
   is_stdout_taken = is_out("/dev/stdout", options.out)
   is_damaged = report_damage(options.sources, recordings)
 
   names = options.sources.map(source => printf.replace_control_chars(source.text()))
-  merged = outputs.merge(recordings, names, if options.raw { :raw } else { :timed })
+  merged = outputs.merge(recordings, names, format) catch too_long {
+    fail Failure.bad_input("{options.out}: {too_long.message()}")
+  }
+
   io.save_or_print(options.out.path(), add => add(merged.stream)) catch e {
     fail Failure.write_failed("can't write the merged stream: {e}")
   }

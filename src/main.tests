@@ -2,6 +2,8 @@ import server/scenarios {
   CommandResult, check_all_or_nothing, read_file, read_file_bytes, run_command, write_file,
 }
 
+import ./helpers { hex }
+
 const keys = "# Two notes\r\n0: 90 3C F8 64\r\n2.5: 3C 00\r\n"
 
 fn with_tool(scene: fn()) {
@@ -79,6 +81,13 @@ test "it needs a source, and a place that it can write to" with scenarios {
 
 test "whatever fails, the stream is the old one or the new one" with scenarios {
   with_tool(() => check_all_or_nothing("keys knobs -o old"))
+}
+
+test "whatever fails, a MIDI file is the old one or the new one" with scenarios {
+  with_tool(() => {
+    expect run_command("keys -o old.mid").exit_code == 0
+    check_all_or_nothing("keys knobs -o old.mid")
+  })
 }
 
 // Runs the command on a.txt and b.txt, and leaves the stream in merged.txt.
@@ -159,5 +168,63 @@ test "a SysEx that lacks its F7 and waits for another goes out whole" with scena
     ).exit_code == 0
     expect read_file("merged.txt")
       == "0: F0 7D 01\n10: F7 F0 7D 02 03 F7\n20: 90 3C 64\n800: C0 05\n"
+  })
+}
+
+test "an --out that ends in .mid or .midi gets a MIDI file" with scenarios {
+  with_tool(() => {
+    write_file("a.txt", "0.001: 90 3C 64\n0.02: 3E 64\n1: FF 3C 00\n9.45: F2 10 00 C0 05\n")
+    name = each("Take.MIDI", "take.mid", ".Mid")
+    expect run_command("a.txt --out {name}") == CommandResult {
+      stdout: """
+           time (ms)  source  ch  event
+               0.001  a.txt    1  note on C4 (60), velocity 100
+               0.020  a.txt    1  note on D4 (62), velocity 100
+               1.000  a.txt       system reset
+               1.000  a.txt    1  note off C4 (60)
+               9.450  a.txt       song position 16
+               9.450  a.txt    1  program 5
+
+        """,
+    }
+
+    expect read_file_bytes(name) == hex("""
+      4D546864 00000006 0000000161A8
+      4D54726B 00000024 00FF510307A120 01903C64 003E64 31F701FF 00903C00 8327F703F21000 00C005
+      00FF2F00
+      """)
+  })
+}
+
+test "any other --out gets text" with scenarios {
+  with_tool(() => {
+    name = each("amid", "take.mid.txt", "take.midis")
+    expect run_command("old --out {name}").exit_code == 0
+    expect read_file(name) == "0: FE\n"
+  })
+}
+
+test "--raw is refused with a MIDI file's name" with scenarios {
+  with_tool(() => {
+    name = each("merged.mid", "merged.MIDI")
+    expect run_command("keys --raw --out {name}") == CommandResult {
+      exit_code: 2,
+      stderr: "midimerge: {name}: --raw can't write a MIDI file\n",
+    }
+
+    expect read_file_bytes(name) is none
+  })
+}
+
+test "a silence that a MIDI file can't hold is refused, and nothing is written" with scenarios {
+  with_tool(() => {
+    write_file("a.txt", "0: 90 3C 64\n5368709.101: 3C 00\n")
+    expect run_command("a.txt --out merged.mid") == CommandResult {
+      exit_code: 2,
+      stderr: "midimerge: merged.mid: the silence before 5368709.101 ms is too long for a MIDI file, which allows about 89 minutes\n",
+    }
+
+    expect read_file_bytes("merged.mid") is none
+    expect run_command("a.txt --out merged.txt").exit_code == 0
   })
 }
