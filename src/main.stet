@@ -67,7 +67,7 @@ fn refuse_to_overwrite(source: cli.File, out: cli.File) {
 fn report_damage(sources: [cli.File], recordings: [Recording]) -> Bool {
   for at, source in sources {
     for warning in recordings[at].warnings {
-      Log.line("midimerge: {source}: line {warning.line}: {warning.damage.message}")
+      Log.line("midimerge: {source}: {warning.place.description()}: {warning.damage.message}")
     }
   }
 

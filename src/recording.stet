@@ -1,15 +1,25 @@
-// Decodes one source's file, a line at a time.
+// Decodes one source, a line of text or an event of a track at a time.
 part proofs/recording
 
 import ./decoder { Damage, Decoder, Step }
 import ./midi { Event, RealTime }
 import ./order { framing, framing_when, is_in_time_order }
-import ./stream_text { Milliseconds, Mistake }
+import ./stream_text { Milliseconds, Mistake, time_text }
 
 // An event arrives with its last byte.
 pub data Timed { time: Milliseconds, event: Event }
 
-pub data Warning { line: Size, damage: Damage }
+// Where in its source a byte is. A MIDI file's track has no lines, so there it's known by its time.
+pub type Place = line(Size) | time(Milliseconds)
+
+pub fn Place.description(self) -> LogLine {
+  match self {
+    :line(line) => "line {line}"
+    :time(time) => "at {time_text(time)} ms"
+  }
+}
+
+pub data Warning { place: Place, damage: Damage }
 pub data BadLine { line: Size, mistake: Mistake }
 
 pub type Recording {
@@ -23,14 +33,15 @@ pub type Recording {
 // A recording so far, which may stop inside a SysEx.
 type Draft { events: List<Timed> = [], warnings: List<Warning> = [] }
 
-// `message_line` is the last line with a byte that isn't real-time. A message or a SysEx that is
-// left unfinished broke off there, though only a later line may show it.
+// `message_place` is that of the last byte that isn't real-time. A message or a SysEx that is left
+// unfinished broke off there, though only a later byte may show it.
 pub type Reader {
   draft: Draft = Draft {},
   decoder: Decoder = :idle,
   time: Milliseconds = 0,
   line: Size = 0,
-  message_line: Size = 0,
+  place: Place = :line(0),
+  message_place: Place = :line(0),
 }
   claim @draft.has_reached(@decoder, @time)
 
@@ -41,8 +52,20 @@ pub fn Reader.add_line(edit self, line: [u8]) {
   content = stream_text.read_line(line) catch mistake { fail BadLine { line: @line, mistake } }
   chunk = content else return
   if chunk.time < @time { fail BadLine { line: @line, mistake: :time_goes_back } }
-  @time = chunk.time
-  for byte in chunk.bytes { @add_byte(byte) }
+  @add_bytes(chunk.time, :line(@line), chunk.bytes)
+}
+
+// Adds bytes that a track gives.
+pub fn Reader.add_timed(edit self, time: Milliseconds, bytes: [u8]) {
+  @add_bytes(time, :time(time), bytes)
+}
+
+fn Reader.add_bytes(edit self, time: Milliseconds, place: Place, bytes: [u8]) {
+  require time >= @time
+
+  @time = time
+  @place = place
+  for byte in bytes { @add_byte(byte) }
 }
 
 fn Reader.add_byte(edit self, byte: u8) {
@@ -58,23 +81,23 @@ fn Reader.add_byte(edit self, byte: u8) {
     @draft.events == before + [Timed { time: @time, event: :sysex_end }]
   }
 
-  @draft.add(@decoder.read(byte), @time, @line, @message_line)
-  if RealTime.of(byte) is none { @message_line = @line }
+  @draft.add(@decoder.read(byte), @time, @place, @message_place)
+  if RealTime.of(byte) is none { @message_place = @place }
 }
 
 pub fn Reader.finish(take self) -> Recording {
   claim is_kept(old @draft.events, result.events)
 
   var draft = take @draft
-  draft.add(@decoder.finish(), @time, @message_line, @message_line)
+  draft.add(@decoder.finish(), @time, @message_place, @message_place)
   Recording { events: take draft.events, warnings: take draft.warnings }
 }
 
-fn Draft.add(edit self, step: Step, time: Milliseconds, line: Size, message_line: Size) {
+fn Draft.add(edit self, step: Step, time: Milliseconds, place: Place, message_place: Place) {
   if step.sysex_lacks_end { @end_sysex() }
-  if step.lost is some(damage) { @warn(Warning { line: message_line, damage }) }
+  if step.lost is some(damage) { @warn(Warning { place: message_place, damage }) }
   if step.event is some(event) { @events.push(Timed { time, event }) }
-  if step.damage is some(damage) { @warn(Warning { line, damage }) }
+  if step.damage is some(damage) { @warn(Warning { place, damage }) }
 }
 
 // Gives the open SysEx an F7 where its data stopped, ahead of any real-time bytes since.
@@ -96,7 +119,7 @@ fn Draft.end_sysex(edit self) {
   prove @events == sysex + [end] + since
 }
 
-// A run of bytes with the same damage on one line gets one warning.
+// A run of bytes with the same damage in one place gets one warning.
 fn Draft.warn(edit self, warning: Warning) {
   if @warnings.last() != warning { @warnings.push(warning) }
 }
