@@ -23,3 +23,12 @@ test "a quantity is written in as few bytes as hold it" {
     expect bytes == hex(digits)
   }
 }
+
+test "a quantity is read, even if it takes more bytes than it needs" {
+  for (value, digits) in examples + [(5, "80808005")] {
+    bytes = hex("{digits} 7F")
+    var input = cursor.new(bytes)
+    expect read(edit input) == value
+    expect input.remaining() == 1
+  }
+}
