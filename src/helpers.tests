@@ -18,3 +18,12 @@ pub fn merged(sources: [Str]) -> Text {
 pub fn hex(digits: Str) -> List<u8> {
   codec.from_hex(digits.words().list().join("")) else panic("expected pairs of hex digits")
 }
+
+pub fn chunk(kind: Str, contents: [u8]) -> List<u8> {
+  concat([kind, u32(contents.size).be_bytes(), contents])
+}
+
+// A MIDI file with these digits in its header, and these in each track.
+pub fn file_with(header: Str, tracks: [Str]) -> List<u8> {
+  chunk("MThd", hex(header)) + tracks.flat_map(events => chunk("MTrk", hex(events)))
+}
