@@ -1,12 +1,15 @@
 import cli
 import io
 import printf
+import ./midi_file
 import ./outputs
 import ./recording { BadLine, Recording }
+import ./refusal { Refusal }
 import ./stream_writer { Format }
 
 // Merges timed MIDI byte streams into one, and prints its notes and parameter changes. Each line of
-// a stream has a time in milliseconds and the bytes that arrive then, as in "12.5: 90 3C 64".
+// a stream has a time in milliseconds and the bytes that arrive then, as in "12.5: 90 3C 64". A
+// source may also be a Standard MIDI File.
 data Options {
   sources: Sources,
   out: cli.File,  // write the merged stream to FILE, as a MIDI file if that ends in .mid or .midi
@@ -19,6 +22,13 @@ type Sources = List<cli.File> where it.size > 0
 
 type Failure = bad_input(LogLine) | write_failed(LogLine)
 
+// `track` counts from 1, and is none unless the file has several.
+data Origin { file: cli.File, track: Int? }
+
+fn Origin.suffix(self) -> LogLine {
+  if @track is some(number) { "#{number}" } else { "" }
+}
+
 claim never uses files except [files.read, io.save_or_print]
 claim never uses io.save_or_print except [run]
 
@@ -28,16 +38,40 @@ spec fn is_checked(source: cli.File, out: cli.File) -> Bool {
   }
 }
 
-fn read_source(source: cli.File) -> Recording {
-  var reader = recording.Reader.new()
-  io.reader(source.path()).each_line(line => reader.add_line(line)) catch e {
+// Returns one recording for a text source, or one for each track of a MIDI file.
+fn read_source(source: cli.File) -> List<Recording> {
+  read_recordings(io.reader(source.path())) catch e {
     fail Failure.bad_input(match e {
       BadLine(bad) => "{source}: line {bad.line}: {bad.mistake.message}"
+      Refusal(refused) => "{source}: offset {refused.offset}: {refused.reason.message}"
       io.Error(cause) => "{source}: {cause.reason}"
     })
   }
+}
 
-  reader.finish()
+// The source may be a pipe, so its start is looked at without being used up.
+fn read_recordings(take input: io.Reader) -> List<Recording> {
+  _ = input.fill(midi_file.signature.size)
+  if input.buffered().starts_with(midi_file.signature) { return midi_file.read(input.read_all()) }
+
+  var reader = recording.Reader.new()
+  input.each_line(line => reader.add_line(line))
+  [reader.finish()]
+}
+
+// Each of `origins` says where the recording at the same position is from.
+fn read_sources(sources: [cli.File]) -> (List<Origin>, List<Recording>) {
+  var origins = List<Origin>(), recordings = List<Recording>()
+  for file in sources {
+    tracks = read_source(file)
+    for number in 1..=tracks.size {
+      origins.push(Origin { file, track: if tracks.size > 1 { number } else { none } })
+    }
+
+    recordings.append(tracks)
+  }
+
+  (origins, recordings)
 }
 
 fn output_format(options: Options) -> Format {
@@ -64,10 +98,12 @@ fn refuse_to_overwrite(source: cli.File, out: cli.File) {
 }
 
 // Returns true if there was any damage.
-fn report_damage(sources: [cli.File], recordings: [Recording]) -> Bool {
-  for at, source in sources {
+fn report_damage(origins: [Origin], recordings: [Recording]) -> Bool {
+  for at, origin in origins {
     for warning in recordings[at].warnings {
-      Log.line("midimerge: {source}: {warning.place.description()}: {warning.damage.message}")
+      Log.line(
+        "midimerge: {origin.file}{origin.suffix()}: {warning.place.description()}: {warning.damage.message}"
+      )
     }
   }
 
@@ -95,12 +131,13 @@ fn run(options: Options) -> u8 {
   }
 
   format = output_format(options)
-  recordings = options.sources.map(source => read_source(source))
+  (origins, recordings) = read_sources(options.sources)
   for source in options.sources { refuse_to_overwrite(source, options.out) }
   is_stdout_taken = is_out("/dev/stdout", options.out)
-  is_damaged = report_damage(options.sources, recordings)
+  is_damaged = report_damage(origins, recordings)
 
-  names = options.sources.map(source => printf.replace_control_chars(source.text()))
+  names =
+    origins.map(origin => printf.replace_control_chars("{origin.file.text()}{origin.suffix()}"))
   merged = outputs.merge(recordings, names, format) catch too_long {
     fail Failure.bad_input("{options.out}: {too_long.message()}")
   }

@@ -2,7 +2,7 @@ import server/scenarios {
   CommandResult, check_all_or_nothing, read_file, read_file_bytes, run_command, write_file,
 }
 
-import ./helpers { hex }
+import ./helpers { file_with, hex }
 
 const keys = "# Two notes\r\n0: 90 3C F8 64\r\n2.5: 3C 00\r\n"
 
@@ -226,5 +226,142 @@ test "a silence that a MIDI file can't hold is refused, and nothing is written" 
 
     expect read_file_bytes("merged.mid") is none
     expect run_command("a.txt --out merged.txt").exit_code == 0
+  })
+}
+
+test "a merged MIDI file has the same list, and can be a source" with scenarios {
+  with_tool(() => {
+    write_file("keys.txt", "0: B0 65 00 64 00 06 02\n10: 90 3C 64\n30: B0 06 0C\n45: F8 90 3C 00\n")
+    write_file("knobs.txt", "15: B0 63 01 62 08 06 40\n40: F0 7D 01\n50: 02 F7\n")
+    expect run_command("keys.txt knobs.txt --out merged.mid") == CommandResult {
+      stdout: """
+           time (ms)  source     ch  event
+               0.000  keys.txt    1  RPN 0/0 (pitch bend range) coarse 2  [selection sent]
+              10.000  keys.txt    1  note on C4 (60), velocity 100
+              15.000  knobs.txt   1  NRPN 1/8 coarse 64  [selection sent]
+              30.000  keys.txt    1  RPN 0/0 (pitch bend range) coarse 12  [selection sent]
+              50.000  knobs.txt      SysEx of 5 bytes, begun at 40 ms
+              50.000  keys.txt    1  note off C4 (60)  [waited 5 ms]
+
+        """,
+    }
+
+    expect run_command("merged.mid --out again").exit_code == 0
+    expect read_file("again") == """
+      0: B0 65 00 64 00 06 02
+      10: 90 3C 64
+      15: B0 63 01 62 08 06 40
+      30: 65 00 64 00 06 0C
+      45: F8
+      50: F0 7D 01 02 F7 90 3C 00
+
+      """
+  })
+}
+
+test "a MIDI file is merged with a text source" with scenarios {
+  with_tool(() => {
+    write_file("a.txt", "0.001: 90 3C 64\n0.02: 3E 64\n1: FF 3C 00\n9.45: F2 10 00 C0 05\n")
+    write_file("b.txt", "0.02: 80 40 00\n5: B0 00 02 C0 07\n")
+    expect run_command("a.txt --out Take.MIDI").exit_code == 0
+    result = run_command("b.txt Take.MIDI --out new")
+    expect result.exit_code == 0
+    expect result.stdout.contains("9.460  Take.MIDI      song position 16")
+    expect read_file("new") == """
+      0.02: 80 40 00 90 3C 64 3E 64
+      1: FF 90 3C 00
+      5: B0 00 02 C0 07
+      9.46: F2 10 00 B0 00 00 20 00 C0 05
+
+      """
+  })
+}
+
+const three_tracks = """
+  4D546864 00000006 000100030060
+  4D54726B 0000000B 60FF510303D090 00FF2F00
+  4D54726B 0000000F 00B06500 006400 8140060C 00FF2F00
+  4D54726B 0000000E 01B06301 006208 000640 00FF2F00
+  """
+
+test "each of a file's tracks is a source, with its number in its name" with scenarios {
+  with_tool(() => {
+    write_file("take.mid", hex(three_tracks))
+    expect run_command("take.mid --out new") == CommandResult {
+      stdout: """
+           time (ms)  source      ch  event
+               5.209  take.mid#3   1  NRPN 1/8 coarse 64  [selection sent]
+             750.000  take.mid#2   1  RPN 0/0 (pitch bend range) coarse 12  [selection sent]
+
+        """,
+    }
+
+    expect read_file("new") == "5.209: B0 63 01 62 08 06 40\n750: 65 00 64 00 06 0C\n"
+  })
+}
+
+test "tracks go at their file's place, and its tempo holds for no other file" with scenarios {
+  with_tool(() => {
+    write_file("fast.txt", file_with("0001 0002 0001", ["00FF510303D090 02C001", "02C002"]))
+    write_file("text.mid", "500: C0 03\n")
+    write_file("plain", file_with("0001 0001 0001", ["01C004"]))
+    expect run_command("fast.txt text.mid plain --out new").exit_code == 0
+    expect read_file("new") == "500: C0 01 02 03 04\n"
+    expect run_command("plain fast.txt text.mid --out new").exit_code == 0
+    expect read_file("new") == "500: C0 04 01 02 03\n"
+  })
+}
+
+test "a track's damage is reported by track and time, and the rest is merged" with scenarios {
+  with_tool(() => {
+    write_file("take.mid", file_with("0001 0002 0060", ["00C005", "01F702903C 02F0017D 03F701FE"]))
+    result = run_command("take.mid late --out new")
+    expect result.exit_code == 1
+    expect result.stderr == """
+      midimerge: take.mid#2: at 5.209 ms: left out a message that was cut short
+      midimerge: take.mid#2: at 15.625 ms: added the F7 of a SysEx that never ends
+      midimerge: late: line 1: left out data that has no status byte
+
+      """
+    expect read_file("new") == "0: C0 05\n1: 05\n15.625: F0 7D F7\n31.25: FE\n"
+  })
+}
+
+test "format 2 or a broken file is refused, and nothing is written" with scenarios {
+  with_tool(() => {
+    write_file("songs.dat", hex("4D546864 00000006 000200010060 4D54726B 00000000"))
+    expect run_command("songs.dat --out old") == CommandResult {
+      exit_code: 2,
+      stderr: "midimerge: songs.dat: offset 8: format 2 isn't supported, since its tracks are separate songs\n",
+    }
+
+    write_file("cut.mid", hex("4D546864 00000006 000000010060 4D54726B 00000010 00"))
+    expect run_command("cut.mid --out old") == CommandResult {
+      exit_code: 2,
+      stderr: "midimerge: cut.mid: offset 23: the file is cut short\n",
+    }
+
+    expect read_file("old") == "0: FE\n"
+  })
+}
+
+test "a MIDI file that is a source is never overwritten" with scenarios {
+  with_tool(() => {
+    write_file("take.mid", hex(three_tracks))
+    expect run_command("keys take.mid -o ./take.mid") == CommandResult {
+      exit_code: 2,
+      stderr: "midimerge: take.mid: a source can't also be --out\n",
+    }
+
+    expect read_file_bytes("take.mid") == hex(three_tracks)
+  })
+}
+
+test "looking for a MIDI file's start takes nothing from a text source" with scenarios {
+  with_tool(() => {
+    (text, stream) = each(("", ""), ("0:", ""), ("0:F8", "0: F8\n"), ("\u{FEFF}0: F8", "0: F8\n"))
+    write_file("short", text)
+    expect run_command("short -o new").exit_code == 0
+    expect read_file("new") == stream
   })
 }

@@ -59,3 +59,9 @@ expect_exit 2 "$PROGRAM" raw -o never
 
 [ ! -c /dev/full ] || expect_exit 3 sh -c '"$PROGRAM" a -o merged > /dev/full'
 [ ! -c /dev/full ] || expect_exit 3 sh -c '"$PROGRAM" a -o /dev/stdout 2> /dev/full'
+
+# A MIDI file can come down a pipe too, even a byte at first.
+expect_exit 0 "$PROGRAM" a b -o merged.mid
+diff expected_list list
+expect_exit 0 sh -c '{ printf M; sleep 0.2; tail -c +2 merged.mid; } | "$PROGRAM" /dev/stdin -o /dev/stdout'
+diff expected list
