@@ -1,4 +1,7 @@
+import ./daw
 import ./helpers { chunk, file_with, hex, recording_of }
+import ./recording { Warning }
+import ./stream_text
 
 fn texts(sources: [Str]) -> List<Recording> { sources.map(text => recording_of(text)) }
 
@@ -86,4 +89,33 @@ test "a note that is later than a time can be is refused, but a skipped event is
   expect refusal_of(file_with("0000 0001 0001", [wait])) is none
   expect refusal_of(file_with("0000 0001 0001", [wait + "00C005"]))
     == Refusal { offset: 22 + 7 * 2050, reason: :too_late }
+}
+
+fn by_time(warning: Warning, text: Str) -> Warning {
+  :line(line) = warning.place else panic("a text source has lines")
+  given = stream_text.read_line(text.lines()[line - 1]) else panic("each line has a time")
+  Warning { ..warning, place: :time(given.time) }
+}
+
+test "a track is recorded as a text source with the same bytes at the same times" (seed: u64) {
+  made = daw.random_take(seed)
+  tracks = read(made.file)
+  expect tracks.size == made.texts.size
+  for at, text in made.texts {
+    same = recording_of(text)
+    expect tracks[at].events == same.events
+
+    var warnings = same.warnings.map(warning => by_time(warning, text))
+    warnings.dedup()
+    expect tracks[at].warnings == warnings
+  }
+}
+
+test "a file with any bytes changed is read, or refused at an offset that it has" (
+  seed: u64,
+  changes: List<(u16, u8)>,
+) {
+  var file = daw.random_take(seed).file
+  for (at, byte) in changes.first_items(3) { file[4 + at % (file.size - 4)] = byte }
+  if refusal_of(file) is some(refused) { expect refused.offset <= file.size }
 }
