@@ -1,8 +1,11 @@
 // Builds a Standard MIDI File of format 0 from the merged events.
+part proofs/file_writer
+
 import ./midi { Event, Message, Status }
 import ./order { framing_after, framing_when }
 import ./quantity { Quantity }
 import ./stream_text { Milliseconds, time_text }
+import ./track { Track, TrackEvent }
 
 // The format can't hold these. A silence or a SysEx is known by the time that it ends.
 pub type TooLong = silence(Milliseconds) | sysex(Milliseconds) | track
@@ -52,6 +55,32 @@ pub fn FileWriter.add(edit self, time: Milliseconds, event: Event) {
   proved require framing_after(framing_when(@is_in_sysex), event) is not :broken
   claim if succeeds {
     framing_when(@is_in_sysex) == framing_after(framing_when(old @is_in_sysex), event)
+  }
+
+  // A SysEx is held back whole until its end. All else adds to the file, and changes none of it.
+  claim (old @events).is_prefix_of(@events)
+  claim if event is :sysex_start | :sysex_data(_) {
+    succeeds and @events == old @events and @tick == old @tick and @running == old @running
+  }
+
+  claim if succeeds {
+    match event {
+      :sysex_start => @sysex.size == 0
+      :sysex_data(value) => @sysex == old @sysex + [value]
+      :real_time(_) => @sysex == old @sysex
+      :message(_) | :sysex_end => true
+    }
+  }
+
+  // An event is never early and under 0.02 ms late, and is refused only if the format can't hold
+  // it.
+  claim if event is not :sysex_start | :sysex_data(_) {
+    if succeeds {
+      time.units <= 20 * @tick < time.units + 20
+    } else {
+      time.units > 20 * (old @tick + 0x0FFF_FFFF)
+        or (event is :sysex_end and old @sysex.size >= 0x0FFF_FFFF)
+    }
   }
 
   match event {

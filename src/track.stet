@@ -12,7 +12,11 @@ pub type Content = midi(first: u8?, rest: [u8]) | tempo(Tempo) | skipped
 pub data TrackEvent { offset: Size, tick: Size, content: Content }
 
 // `running` is the last channel event's status, which no other event cancels.
-pub type Track { input: Cursor, tick: Size = 0, running: Status? = none }
+pub type Track {
+  pub readonly input: Cursor,
+  pub readonly tick: Size = 0,
+  pub readonly running: Status? = none,
+}
 
 const end_of_track: u8 = 0x2F
 const set_tempo: u8 = 0x51
