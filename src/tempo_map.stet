@@ -1,4 +1,6 @@
 // Turns a MIDI file's ticks into times.
+part proofs/tempo_map
+
 import ./stream_text { Milliseconds }
 
 // Microseconds in a quarter note.
@@ -28,6 +30,7 @@ data Span { tick: Size, tempo: Tempo, elapsed: i128 }
 
 // A beat is a quarter note, or with SMPTE timing about a second of frames.
 pub type TempoMap { ticks_per_beat: TicksPerBeat, spans: List<Span> }
+  claim is_chain(@spans)
 
 // `changes` has every track's, in the order that the file gives them.
 pub fn TempoMap.new(division: Division, changes: [TempoChange]) -> TempoMap {
@@ -46,12 +49,28 @@ pub fn TempoMap.new(division: Division, changes: [TempoChange]) -> TempoMap {
 
 // Rounds up to a microsecond. Returns none if the time is too late to hold.
 pub fn TempoMap.time_at(self, tick: Size) -> Milliseconds? {
-  span = @spans[@spans.partition_point(each => each.tick <= tick) - 1]
+  // The time is the sum of all the ticks before, each at its own tempo, and is rounded just once.
+  spec exact = sum_of_ticks(@spans, tick)
+  claim if result is some(time) {
+    (time.units - 1) * @ticks_per_beat < exact <= time.units * @ticks_per_beat
+  } else {
+    exact > Int.max_value() * @ticks_per_beat
+  }
+
+  at = @spans.partition_point(each => each.tick <= tick) - 1
+  proof adds_up(@spans, at, tick)
+  span = @spans[at]
   microseconds = (span.elapsed_at(tick) + @ticks_per_beat - 1) / @ticks_per_beat
   Milliseconds.units(try Int.of(microseconds))
 }
 
 fn spans_of(opening: Tempo, changes: [TempoChange]) -> List<Span> {
+  proved require every at in 1..changes.size { changes[at - 1].tick <= changes[at].tick }
+  claim is_chain(result) and result[0].tempo == opening and result.size == changes.size + 1
+  claim every at, change in changes {
+    result[at + 1].tick == change.tick and result[at + 1].tempo == change.tempo
+  }
+
   var spans: List<Span> = [Span { tick: 0, tempo: opening, elapsed: 0 }]
   for change in changes {
     elapsed = spans[spans.size - 1].elapsed_at(change.tick)
