@@ -3,10 +3,12 @@ part proofs/tempo_map
 
 import ./stream_text { Milliseconds }
 
+pub type Tick = Int where it >= 0
+
 // Microseconds in a quarter note.
 pub type Tempo = Int where 1 <= it <= 0xFF_FFFF
 
-pub data TempoChange { tick: Size, tempo: Tempo }
+pub data TempoChange { tick: Tick, tempo: Tempo }
 
 const opening_tempo: Tempo = 500_000
 
@@ -26,7 +28,7 @@ pub table FrameRate | code: Int | frames: Int | microseconds: Tempo {
 
 // From `tick` on, a beat lasts for `tempo`. `elapsed` is the time until then, in microseconds
 // multiplied by the ticks in a beat, so that it's exact.
-data Span { tick: Size, tempo: Tempo, elapsed: i128 }
+data Span { tick: Tick, tempo: Tempo, elapsed: i128 }
 
 // A beat is a quarter note, or with SMPTE timing about a second of frames.
 pub type TempoMap { ticks_per_beat: TicksPerBeat, spans: List<Span> }
@@ -48,7 +50,7 @@ pub fn TempoMap.new(division: Division, changes: [TempoChange]) -> TempoMap {
 }
 
 // Rounds up to a microsecond. Returns none if the time is too late to hold.
-pub fn TempoMap.time_at(self, tick: Size) -> Milliseconds? {
+pub fn TempoMap.time_at(self, tick: Tick) -> Milliseconds? {
   // The time is the sum of all the ticks before, each at its own tempo, and is rounded just once.
   spec exact = sum_of_ticks(@spans, tick)
   claim if result is some(time) {
@@ -80,4 +82,4 @@ fn spans_of(opening: Tempo, changes: [TempoChange]) -> List<Span> {
   spans
 }
 
-fn Span.elapsed_at(self, tick: Size) -> i128 { @elapsed + i128(tick - @tick) * @tempo }
+fn Span.elapsed_at(self, tick: Tick) -> i128 { @elapsed + i128(tick - @tick) * @tempo }

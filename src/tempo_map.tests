@@ -1,4 +1,4 @@
-fn map_of(division: Division, changes: [(Size, Tempo)]) -> TempoMap {
+fn map_of(division: Division, changes: [(Tick, Tempo)]) -> TempoMap {
   TempoMap.new(division, changes.map(((tick, tempo)) => TempoChange { tick, tempo }))
 }
 
@@ -22,7 +22,7 @@ test "nothing is rounded at a change" {
 }
 
 test "SMPTE timing ignores tempo" {
-  changes: List<(Size, Tempo)> = [(0, 1), (1, 9)]
+  changes: List<(Tick, Tempo)> = [(0, 1), (1, 9)]
   expect map_of(:per_frame(:film, 1), changes).time_at(1) == 41.667
   expect map_of(:per_frame(:pal, 40), changes).time_at(7) == 7
   expect map_of(:per_frame(:drop_frame, 80), changes).time_at(80) == 33.367
@@ -34,6 +34,7 @@ test "a time is given whenever it can be held, though the sum behind it is far l
   map = map_of(:per_quarter(0x4000), [(0, 0x80_0000)])
   expect map.time_at((1 << 54) - 1) == 9223372036854775.296
   expect map.time_at(1 << 54) is none
+  expect map.time_at(Int.max_value()) is none
 }
 
 type EarlyTick = Int where 0 <= it <= 12
@@ -42,7 +43,7 @@ test "each time is the sum of the ticks before it" (
   ticks: TicksPerBeat,
   changes: List<(EarlyTick, Tempo)>,
 ) {
-  map = map_of(:per_quarter(ticks), changes.map(((tick, tempo)) => (Size(tick), tempo)))
+  map = map_of(:per_quarter(ticks), changes.map(((tick, tempo)) => (Tick(tick), tempo)))
   var tempo = 500_000, total = 0
   for tick in 0..15 {
     expect map.time_at(tick) == Milliseconds.units(total.ceil_div(ticks))

@@ -3,18 +3,18 @@ import cursor { Cursor }
 import ./midi { Status }
 import ./quantity
 import ./refusal { Refusal }
-import ./tempo_map { Tempo }
+import ./tempo_map { Tempo, Tick }
 
 // A channel event gives its status, even an omitted one, and then its data. An F0 event gives F0
 // and then its bytes, and an F7 event just its bytes.
 pub type Content = midi(first: u8?, rest: [u8]) | tempo(Tempo) | skipped
 
-pub data TrackEvent { offset: Size, tick: Size, content: Content }
+pub data TrackEvent { offset: Size, tick: Tick, content: Content }
 
 // `running` is the last channel event's status, which no other event cancels.
 pub type Track {
   pub readonly input: Cursor,
-  pub readonly tick: Size = 0,
+  pub readonly tick: Tick = 0,
   pub readonly running: Status? = none,
 }
 

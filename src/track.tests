@@ -69,3 +69,10 @@ test "an event that runs past its track is refused at the track's end" {
     expect events_of(event[..2 * size]) fails Refusal { offset: size, reason: :event_cut_short }
   }
 }
+
+// A track of 1.4 GB can get this far.
+test "ticks go on past the largest size" {
+  bytes = hex("01C005")
+  var events = Track { input: cursor.new(bytes), tick: 1 << 56 }
+  expect events.next()?.tick == (1 << 56) + 1
+}
