@@ -1,12 +1,10 @@
 # Notes
 
 ## Open questions
-- Should a MIDI file with more tracks than its header counts be merged? It's refused as broken for
-  now, since skipping the extra tracks would lose their notes. So is one with stray bytes after its
-  last chunk, which looks like a file that was cut short.
+None.
 
 ## Rules that must always hold
-1. Every value reaches the parameter that its own controller selected.
+1. Every value reaches the parameter that its own controller selected, on the channel that it came on.
 2. A message without a status byte never takes on the status of another controller's message.
 3. A clock byte never disturbs a partly read message.
 4. Nothing but real-time bytes gets inside a system-exclusive message (SysEx), and none of its data is
@@ -19,6 +17,8 @@
 8. A MIDI file that it writes is valid, and plays each message of the merged stream once, in the order
    they end, never early and under 0.02 ms late, however long the take.
 9. A track merges exactly as a text source with the same bytes at the same times would.
+10. With `--channel N`, every channel message in the merged stream is on channel N.
+11. `--channel` changes no note's key, velocity, time or order.
 
 ## Other rules
 - Lines end with LF or CR LF. A source with a CR in the middle of a line is refused.
@@ -47,6 +47,12 @@
 - Bytes take no time to send, so the merged stream may be denser than a cable could carry.
 - The list leaves out clocks, active sensing, time code, F9, FD and selections. It numbers channels
   from 1 and programs from 0, and calls key 60 C4.
+
+## With `--channel`
+- A source keeps a selection, a coarse value and a bank for each channel that it plays on. They're sent
+  again on channel N if another channel replaced them, even one of the same source. So a value or a
+  program change never takes up what was selected on another channel.
+- A Reset All Controllers deselects its source's parameter only for the channel that it came on.
 
 ## MIDI files
 - A track that has no MIDI bytes, such as a tempo track, still has its number.
