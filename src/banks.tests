@@ -54,3 +54,10 @@ test "a source's own SysEx doesn't hide another's" {
   expect merged(["0: B0 00 01\n2: F0 F7\n4: C0 05", "{each(1, 3)}: F0 7E 7F 09 01 F7"])
     .ends_with("\n4: B0 00 01 20 00 C0 05\n")
 }
+
+test "channels that are moved onto one keep their own banks, from two sources or from one" {
+  (first, second, third) = ("0: B0 00 02 20 03", "1: C9 05", "2: C0 07")
+  stream = "0: B2 00 02 20 03\n1: 00 00 20 00 C2 05\n2: B2 00 02 20 03 C2 07\n"
+  expect merged(["{first}\n{third}", second], onto: 2) == stream
+  expect merged(["{first}\n{second}\n{third}"], onto: 2) == stream
+}

@@ -1,4 +1,5 @@
 import codec
+import ./midi { Channel }
 import ./outputs
 import ./recording { Recording }
 
@@ -9,9 +10,9 @@ pub fn recording_of(text: Str) -> Recording {
 }
 
 // Merges sources that are given as text, and returns the stream as text.
-pub fn merged(sources: [Str]) -> Text {
+pub fn merged(sources: [Str], onto: Channel? = none) -> Text {
   names: List<Text> = List.filled(sources.size, "source")
-  outputs.merge(sources.map(text => recording_of(text)), names, :timed).stream.utf8_lossy()
+  outputs.merge(sources.map(text => recording_of(text)), names, :timed, onto).stream.utf8_lossy()
 }
 
 // The bytes that these digits spell. Spaces and line ends are only for the eye.

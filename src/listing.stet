@@ -40,7 +40,7 @@ pub fn Listing.add(edit self, turn: Turn) {
 
   event = description else return
   name = @names[turn.arrival.source]
-  @add_row(turn.time.text(), name, channel_text(turn.arrival.event), event + remarks(turn))
+  @add_row(turn.time.text(), name, channel_text(turn), event + remarks(turn))
 }
 
 fn Listing.add_row(edit self, time: Str, source: Str, channel: Str, event: Str) {
@@ -49,9 +49,9 @@ fn Listing.add_row(edit self, time: Str, source: Str, channel: Str, event: Str) 
   )
 }
 
-fn channel_text(event: Event) -> Text {
-  if event is :message(message) and midi.can_run(message.status) {
-    "{message.channel() + 1}"
+fn channel_text(turn: Turn) -> Text {
+  if turn.arrival.event is :message(message) and midi.can_run(message.status) {
+    "{message.moved_to(turn.onto).channel() + 1}"
   } else {
     ""
   }
@@ -64,8 +64,8 @@ fn remarks(turn: Turn) -> Text {
     said.push("waited {time_text(turn.time - turn.arrival.time)} ms")
   }
 
-  for event in turn.events {
-    if event == turn.arrival.event { continue }
+  // An event that has a row goes out last in its turn.
+  for event in turn.events[..turn.events.size - 1] {
     :message(added) = event else panic("only control changes are added")
     said.push_unique(match parameters.role(added.first) {
       :select_msb(_) | :select_lsb(_) => "selection sent"

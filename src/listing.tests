@@ -1,11 +1,12 @@
 import ./helpers { merged, recording_of }
+import ./midi { Channel }
 import ./model { Habits, Heard }
 import ./outputs
 import ./players
 import ./schedule { Delivery }
 
-fn listed(sources: [Str], names: [Text] = ["keyboard", "pâds"]) -> Text {
-  outputs.merge(sources.map(text => recording_of(text)), names, :timed).list
+fn listed(sources: [Str], names: [Text] = ["keyboard", "pâds"], onto: Channel? = none) -> Text {
+  outputs.merge(sources.map(text => recording_of(text)), names, :timed, onto).list
 }
 
 // The event column for one source's bytes.
@@ -43,6 +44,21 @@ test "each row names its source and channel, and says what the merger did" {
            3.000  keyboard  16  program 3  [waited 0.75 ms, bank resent]
 
     """
+}
+
+test "a moved row has its new channel, and the parameter that was selected on its old one" {
+  expect listed(["0: B0 63 01 62 08 06 10 B9 06 20 00 01\n1: B0 26 05 C0 03 99 24 7F F6"], onto: 2)
+    == """
+         time (ms)  source    ch  event
+             0.000  keyboard   3  NRPN 1/8 coarse 16  [selection sent]
+             0.000  keyboard   3  controller 6 = 32, with no parameter selected  [selection sent]
+             0.000  keyboard   3  controller 0 = 1
+             1.000  keyboard   3  NRPN 1/8 fine 5, making 2053  [selection sent, coarse value resent]
+             1.000  keyboard   3  program 3  [bank resent]
+             1.000  keyboard   3  note on C2 (36), velocity 127
+             1.000  keyboard      tune request
+
+      """
 }
 
 // The rest tells the story of a merged stream from what the model receiver heard in it.

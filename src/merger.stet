@@ -1,7 +1,7 @@
 // Merges the recordings, a turn at a time. The timeline picks each event, and the router adds what
 // it needs to keep its meaning.
 import ./gate { Arrival }
-import ./midi { Event }
+import ./midi { Channel, Event }
 import ./order { framing_after, framing_when, same_order }
 import ./parameters { Selection }
 import ./receiver { Sent }
@@ -11,10 +11,12 @@ import ./stream_text { Milliseconds }
 import ./timeline { Timeline }
 
 // What went out for one source's event. `time` is after the arrival if it waited for a SysEx.
-// `selection` is the source's own, after a control change.
+// `onto` is the channel that it was moved to, if any. `selection` is the source's own, after a
+// control change.
 pub type Turn {
   pub readonly time: Milliseconds,
   pub readonly arrival: Arrival,
+  pub readonly onto: Channel?,
   pub readonly events: List<Event>,
   pub readonly selection: Selection?,
 }
@@ -29,11 +31,11 @@ pub type Merger { pub readonly timeline: Timeline, routes: Router }
 // What went out in each turn so far.
 pub spec fn Merger.stream(self) -> [Sent] { @routes.stream }
 
-pub fn Merger.new(recordings: [Recording]) -> Merger {
+pub fn Merger.new(recordings: [Recording], onto: Channel?) -> Merger {
   claim result.timeline.recordings == recordings and not result.timeline.is_in_sysex()
   claim result.stream().size == 0 and every sent in result.timeline.sent { sent.size == 0 }
 
-  Merger { timeline: Timeline.new(recordings), routes: Router.new(recordings.size) }
+  Merger { timeline: Timeline.new(recordings), routes: Router.new(recordings.size, onto) }
 }
 
 pub fn Merger.next(edit self) -> Turn? {
@@ -82,7 +84,7 @@ pub fn Merger.next(edit self) -> Turn? {
   arrival = try @timeline.next()
   events = @routes.route(arrival.source, arrival.event)
   selection = @routes.selection_for(arrival.source, arrival.event)
-  Turn { time: @timeline.time, arrival, events, selection }
+  Turn { time: @timeline.time, arrival, onto: @routes.onto, events, selection }
 }
 
 spec fn events_in(timed: [Timed]) -> [Event] { timed.map(each => each.event) }

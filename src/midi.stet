@@ -46,6 +46,15 @@ pub fn Message.channel(self) -> Channel {
   @status & 0x0F
 }
 
+// The same message on `channel`, if that is given and the message has a channel to change.
+pub fn Message.moved_to(self, channel: Channel?) -> Message {
+  if channel is some(new) and can_run(@status) {
+    Message { ..self, status: @status - @channel() + new }
+  } else {
+    self
+  }
+}
+
 pub fn Message.control(self) -> Control? {
   if @status is 0xB0..=0xBF { Control { number: @first, value: @second } } else { none }
 }

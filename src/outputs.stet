@@ -1,14 +1,22 @@
 // Makes the command's two outputs from one pass over the merged turns.
 import ./listing { Listing }
 import ./merger { Merger }
+import ./midi { Channel }
 import ./recording { Recording }
 import ./stream_writer { Format, StreamWriter }
 
 pub data Outputs { stream: List<u8>, list: Text }
 
-// `names` has a name for each recording.
-pub fn merge(recordings: [Recording], names: [Text], format: Format) -> Outputs {
-  var turns = Merger.new(recordings), writer = StreamWriter.new(format), list = Listing.new(names)
+// `names` has a name for each recording. Every channel message goes out on `onto`, if that is
+// given.
+pub fn merge(
+  recordings: [Recording],
+  names: [Text],
+  format: Format,
+  onto: Channel? = none,
+) -> Outputs {
+  var turns = Merger.new(recordings, onto)
+  var writer = StreamWriter.new(format), list = Listing.new(names)
   while turns.next() is some(turn) {
     invariant writer.is_in_sysex() == turns.timeline.is_in_sysex()
 

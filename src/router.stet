@@ -1,4 +1,7 @@
 // Keeps what each source has selected on each channel, and what the merged stream has.
+//
+// A source's selections are kept by the channel that they came on, and the merged stream's by the
+// channel that they went out on. So channels that are moved onto one take turns, as sources do.
 import ./banks { Bank }
 import ./midi { Channel, Control, Event, Message }
 import ./parameters { Selection }
@@ -24,8 +27,10 @@ type OutputChannel {
   banks: banks.Output = banks.Output.new(),
 }
 
-// `stream` is all that `route` has returned.
+// Every channel message goes out on `onto`, if that is given. `stream` is all that `route` has
+// returned.
 pub type Router {
+  pub readonly onto: Channel?,
   sources: List<Source>,
   outputs: [OutputChannel; 16] = [OutputChannel {}; 16],
   pub readonly stream: ProofOnly<List<Sent>> = proof_only([]),
@@ -45,11 +50,11 @@ pub spec fn Router.played(self, source: Int) -> [Event] {
   if @sources.get(source) is some(own) { own.played } else { [] }
 }
 
-pub fn Router.new(source_count: Size) -> Router {
+pub fn Router.new(source_count: Size, onto: Channel?) -> Router {
   claim result.source_count() == source_count and result.stream.size == 0
   claim every source in 0..source_count { result.played(source).size == 0 }
 
-  Router { sources: List.filled(source_count, Source {}) }
+  Router { onto, sources: List.filled(source_count, Source {}) }
 }
 
 // Returns the events that give a source's event its own meaning in the merged stream. Call it in
@@ -78,7 +83,7 @@ pub fn Router.route(edit self, source: Size, event: Event) -> List<Event> {
   }
 
   edit own = @sources[source]
-  sent = forward(edit @outputs, source, edit own.channels, event)
+  sent = forward(edit @outputs, source, edit own.channels, event, @onto)
   own.played = proof_only(own.played + [event])
   @stream = proof_only(@stream + [Sent { source, events: sent }])
   sent
@@ -103,6 +108,7 @@ fn forward(
   source: Size,
   edit own: [SourceChannel; 16],
   event: Event,
+  onto: Channel?,
 ) -> List<Event> {
   claim passes_on(event, result)
   claim every channel in 0..16 {
@@ -142,8 +148,8 @@ fn forward(
 
   match event {
     :message(message) => if midi.can_run(message.status) {
-      channel = message.channel()
-      return outputs[channel].forward(source, edit own[channel], message)
+      outgoing = message.moved_to(onto)
+      return outputs[outgoing.channel()].forward(source, edit own[message.channel()], outgoing)
     }
     :real_time(byte) => if byte == midi.system_reset {
       own = [SourceChannel {}; 16]

@@ -81,3 +81,30 @@ test "values that waited for a SysEx still reach their own parameters" {
   expect merged(["0: B0 63 01 62 08 06 10\n2: 06 11", "1: F0\n3: F7", "2: B0 63 02 62 09 06 20"])
     == "0: B0 63 01 62 08 06 10\n1: F0\n3: F7 B0 63 01 62 08 06 11 63 02 62 09 06 20\n"
 }
+
+test "channels that are moved onto one keep their own selections, from two sources or from one" {
+  (first, second, third) = ("0: B0 63 01 62 08 06 10", "1: B9 65 00 64 00 06 02", "2: B0 26 05")
+  stream = "0: B2 63 01 62 08 06 10\n1: 65 00 64 00 06 02\n2: 63 01 62 08 06 10 26 05\n"
+  expect merged(["{first}\n{third}", second], onto: 2) == stream
+  expect merged(["{first}\n{second}\n{third}"], onto: 2) == stream
+}
+
+test "the halves of one source's selections on two moved channels don't mix" {
+  expect merged(["0: B0 63 01 B9 63 02 B0 62 08 B9 62 09 B0 06 10 B9 06 20"], onto: 0)
+    == "0: B0 63 01 62 08 06 10 63 02 62 09 06 20\n"
+}
+
+test "a moved value with no selection doesn't reach another channel's parameter" {
+  expect merged(["0: B0 63 01 62 08 06 10\n1: B9 06 20"], onto: 0)
+    == "0: B0 63 01 62 08 06 10\n1: 65 7F 64 7F 06 20\n"
+}
+
+test "a moved Reset All Controllers doesn't take away another channel's parameter" {
+  expect merged(["0: B0 63 01 62 08 06 10\n1: B9 79 00\n2: B0 06 11"], onto: 2)
+    == "0: B2 63 01 62 08 06 10\n1: 79 00\n2: 63 01 62 08 06 11\n"
+}
+
+test "a selection that another moved channel has put in force is left out" {
+  expect merged(["0: B0 63 01 62 08 06 10\n1: B9 63 01 62 08 06 11"], onto: 2)
+    == "0: B2 63 01 62 08 06 10\n1: 06 11\n"
+}
