@@ -13,12 +13,18 @@ import ./stream_writer { Format }
 data Options {
   sources: Sources,
   out: cli.File,  // write the merged stream to FILE, as a MIDI file if that ends in .mid or .midi
-  raw: Bool,      // write it as bare MIDI bytes, with no times
+  raw: Bool,  // write it as bare MIDI bytes, with no times
+  channel: ChannelNumber?,  // send every channel message out on channel N
 }
 
-Options is cli.Cli { sources as "SOURCE", out as "-o --out FILE" }
+Options is cli.Cli {
+  sources as "SOURCE", out as "-o --out FILE", channel as "--channel N"
+}
 
 type Sources = List<cli.File> where it.size > 0
+
+// People count channels from 1, and a status byte counts them from 0.
+type ChannelNumber = Int where 1 <= it <= 16
 
 type Failure = bad_input(LogLine) | write_failed(LogLine)
 
@@ -138,7 +144,8 @@ fn run(options: Options) -> u8 {
 
   names =
     origins.map(origin => printf.replace_control_chars("{origin.file.text()}{origin.suffix()}"))
-  merged = outputs.merge(recordings, names, format) catch too_long {
+  onto = options.channel.map(number => u8(number - 1))
+  merged = outputs.merge(recordings, names, format, onto) catch too_long {
     fail Failure.bad_input("{options.out}: {too_long.message()}")
   }
 
