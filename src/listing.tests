@@ -136,12 +136,18 @@ fn remarks_heard(delivery: Delivery) -> Text {
   if said.is_empty() { "" } else { "[{said.join(", ")}]" }
 }
 
-test "the list tells the same story as the stream" (seed: u64, has_sysex: Bool) {
+test "the list tells the same story as the stream" (seed: u64, has_sysex: Bool, channel: Channel) {
+  onto = each(none, some(channel))
   sources = players.performance(seed, has_sysex)
   texts = sources.map(text => text[..])
   names: List<Text> = ["a", "b", "c", "d"]
   var story = List<Text>(), sysex = List<Heard>()
-  for delivery in schedule.deliveries(sources, merged(texts), Habits { clears_lsb: false }) {
+  for delivery in schedule.deliveries(
+    sources,
+    merged(texts, onto),
+    Habits { clears_lsb: false },
+    onto: onto,
+  ) {
     got = delivery.got
     status = got.bytes[0]
     if status == 0xF0 { sysex.clear() }
@@ -153,13 +159,13 @@ test "the list tells the same story as the stream" (seed: u64, has_sysex: Bool) 
     }
 
     event = told else continue
-    channel = if status < 0xF0 { "{status % 16 + 1}" } else { "" }
+    number = if status < 0xF0 { "{status % 16 + 1}" } else { "" }
     story.push(
-      "{got.time}.000 {names[delivery.due.source]} {channel} {event} {remarks_heard(delivery)}"
+      "{got.time}.000 {names[delivery.due.source]} {number} {event} {remarks_heard(delivery)}"
     )
   }
 
-  rows = listed(texts, names).lines()[1..]
+  rows = listed(texts, names, onto).lines()[1..]
   expect rows.size == story.size
   for at, row in rows { expect row.words().list() == story[at].words().list() }
 }

@@ -1,5 +1,6 @@
 import ./helpers { merged, recording_of }
-import ./model { Habits, Parameter }
+import ./midi { Channel }
+import ./model { Habits, Heard, Parameter }
 import ./outputs
 import ./players
 import ./schedule { Delivery }
@@ -37,9 +38,16 @@ test "each event goes out just when it is due, and means what it would from its 
   seed: u64,
   has_sysex: Bool,
   habits: Habits,
+  channel: Channel,
 ) {
+  onto = each(none, some(channel))
   sources = players.performance(seed, has_sysex)
-  for delivery in schedule.deliveries(sources, merged(sources.map(text => text[..])), habits) {
+  for delivery in schedule.deliveries(
+    sources,
+    merged(sources.map(text => text[..]), onto),
+    habits,
+    onto: onto,
+  ) {
     Delivery { due, added, got, .. } = delivery
     expect (got.time, got.bytes) == (due.time, due.meant.bytes)
     if not has_sysex { expect got.time == due.meant.time }
@@ -70,12 +78,14 @@ fn sources_other_than(own: Int, count: Size) -> List<Int> {
 test "a program change finds its own source's bank, though the others' SysExes reset the banks" (
   seed: u64,
   habits: Habits,
+  channel: Channel,
 ) {
+  onto = each(none, some(channel))
   sources = players.performance(seed, true)
-  stream = merged(sources.map(text => text[..]))
+  stream = merged(sources.map(text => text[..]), onto)
   for own in 0..sources.size {
     others = sources_other_than(own, sources.size)
-    for delivery in schedule.deliveries(sources, stream, habits, others) {
+    for delivery in schedule.deliveries(sources, stream, habits, others, onto) {
       if delivery.due.source == own and delivery.got.is_program() {
         expect delivery.got.context.bank == delivery.due.meant.context.bank
       }
@@ -83,16 +93,19 @@ test "a program change finds its own source's bank, though the others' SysExes r
   }
 }
 
-test "no status byte could have been left out" (seed: u64, has_sysex: Bool) {
-  stream = merged(players.performance(seed, has_sysex).map(text => text[..]))
+test "no status byte could have been left out" (seed: u64, has_sysex: Bool, channel: Channel) {
+  onto = each(none, some(channel))
+  stream = merged(players.performance(seed, has_sysex).map(text => text[..]), onto)
   expect model.hear(stream).filter(heard => heard.repeats_status) == []
 }
 
 test "a selection is sent whole, only for a value or to deselect, and only if some receiver lacks it" (
   seed: u64,
   has_sysex: Bool,
+  channel: Channel,
 ) {
-  stream = merged(players.performance(seed, has_sysex).map(text => text[..]))
+  onto = each(none, some(channel))
+  stream = merged(players.performance(seed, has_sysex).map(text => text[..]), onto)
   hearings = Habits.all().map(habits => model.hear(stream, habits))
   heard = hearings[0]
   var at = 0
@@ -118,16 +131,18 @@ fn lacked_bank(delivery: Delivery, at: Size) -> Bool {
 test "a coarse value or a bank is sent again only if some receiver lacks it, and only once" (
   seed: u64,
   has_sysex: Bool,
+  channel: Channel,
 ) {
+  onto = each(none, some(channel))
   sources = players.performance(seed, has_sysex)
-  stream = merged(sources.map(text => text[..]))
-  hearings = Habits.all().map(habits => schedule.deliveries(sources, stream, habits))
+  stream = merged(sources.map(text => text[..]), onto)
+  hearings = Habits.all().map(habits => schedule.deliveries(sources, stream, habits, onto: onto))
 
   // For each source, both kinds of bank on a receiver that the other sources' SysExes reset.
   reset_hearings = List.filled_by(sources.size, own => {
     others = sources_other_than(own, sources.size)
     [false, true].map(
-      clears_lsb => schedule.deliveries(sources, stream, Habits { clears_lsb }, others)
+      clears_lsb => schedule.deliveries(sources, stream, Habits { clears_lsb }, others, onto)
     )
   })
 
@@ -144,6 +159,27 @@ test "a coarse value or a bank is sent again only if some receiver lacks it, and
       )
     }
   }
+}
+
+// The time and bytes of each message, apart from the control changes that the merger may add.
+fn timed_bytes(heard: [Heard]) -> List<(Int, List<Int>)> {
+  heard
+    .filter(each => each.controller() is not some(0 | 6 | 32 | 98..=101))
+    .map(each => (each.time, each.bytes))
+}
+
+test "with a channel, all is on it, and each note and the rest is otherwise just as it was" (
+  seed: u64,
+  is_noise: Bool,
+  channel: Channel,
+) {
+  sources = if is_noise { players.noise(seed) } else { players.performance(seed, true) }
+  texts = sources.map(text => text[..])
+  heard = model.hear(merged(texts, channel))
+  expect heard.all(each => each.bytes[0] is not 0x80..=0xEF or each.bytes[0] % 16 == channel)
+
+  plain = model.hear(merged(texts))
+  expect timed_bytes(heard) == timed_bytes(plain.map(each => schedule.moved(each, channel)))
 }
 
 test "any bytes at all make a well-formed stream" (sources: [List<(u8, u8)>; 3]) {

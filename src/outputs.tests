@@ -1,5 +1,6 @@
 import ./helpers { recording_of }
 import ./host { Played }
+import ./midi { Channel }
 import ./model
 import ./players
 import ./stream_text { Milliseconds }
@@ -32,16 +33,18 @@ fn messages_in(stream: Str) -> List<(Int, List<Int>)> {
 test "a MIDI file plays each message of the stream once, in order and on time, and has its list" (
   seed: u64,
   is_noise: Bool,
+  channel: Channel,
 ) {
+  onto = each(none, some(channel))
   sources = if is_noise { players.noise(seed) } else { players.performance(seed, true) }
   microseconds = [1, 7, 20, 1013, 10_000_019][Int(seed % 5)]
   names = List.filled_by(sources.size, source => "source {source}")
-  due = messages_in(helpers.merged(sources.map(text => text[..])))
+  due = messages_in(helpers.merged(sources.map(text => text[..]), onto))
 
   recordings = sources.map(text => recording_of(stretched(text, microseconds)))
-  merged = merge(recordings, names, :midi_file)
+  merged = merge(recordings, names, :midi_file, onto)
   played = host.play(merged.stream)
   expect played.map(each => each.bytes) == due.map(each => each.1)
   for at, (time, _) in due { expect 0 <= played[at].tick * 20 - time * microseconds < 20 }
-  expect merged.list == merge(recordings, names, :timed).list
+  expect merged.list == merge(recordings, names, :timed, onto).list
 }

@@ -1,8 +1,10 @@
 // When each source's events are due, worked out slowly from README.md and NOTES.md with none of the
 // program's code, and what a receiver of the merged stream got for each.
+import ./midi { Channel }
 import ./model { Habits, Heard }
 
-// `meant` is what a receiver would have heard from that source alone.
+// `meant` is what a receiver would have heard from that source alone. With `--channel`, its status
+// is moved, but it still means what it did on the channel that it came on.
 pub data Due { time: Int, source: Int, meant: Heard }
 
 fn is_clock(event: Due) -> Bool { event.meant.bytes[0] is 0xF8..=0xFE }
@@ -44,11 +46,20 @@ fn find_next(waiting: [Due], sysex_source: Int?) -> Int? {
   none
 }
 
-fn schedule(sources: [Text], habits: Habits) -> List<Due> {
+pub fn moved(heard: Heard, onto: Channel?) -> Heard {
+  status = heard.bytes[0]
+  if onto is some(channel) and status is 0x80..=0xEF {
+    Heard { ..heard, bytes: [status / 16 * 16 + channel] + heard.bytes[1..] }
+  } else {
+    heard
+  }
+}
+
+fn schedule(sources: [Text], habits: Habits, onto: Channel?) -> List<Due> {
   var arrivals = List<Due>()
   for source, text in sources {
     for meant in model.hear(with_every_f7(text), habits) {
-      arrivals.push(Due { time: meant.time, source, meant })
+      arrivals.push(Due { time: meant.time, source, meant: moved(meant, onto) })
     }
   }
 
@@ -86,8 +97,9 @@ pub fn deliveries(
   stream: Str,
   habits: Habits,
   bank_resetters: [Int] = [],
+  onto: Channel? = none,
 ) -> List<Delivery> {
-  all_due = schedule(sources, Habits { clears_lsb: habits.clears_lsb })
+  all_due = schedule(sources, Habits { clears_lsb: habits.clears_lsb }, onto)
   sysex_ends = all_due.filter(due => due.meant.bytes == [0xF7])
   bank_resets = sysex_ends.map(end => bank_resetters.has(end.source))
   var heard = Deque.of(model.hear(stream, habits, bank_resets))
