@@ -21,7 +21,7 @@ pub type Turn {
   pub readonly selection: Selection?,
 }
   claim @time >= @arrival.time
-  claim router.passes_on(@arrival.event, @events)
+  claim router.passes_on(router.moved(@arrival.event, @onto), @events)
 
 pub type Merger { pub readonly timeline: Timeline, routes: Router }
   // The router has been given just what has gone out, each event under its own source.
@@ -31,8 +31,12 @@ pub type Merger { pub readonly timeline: Timeline, routes: Router }
 // What went out in each turn so far.
 pub spec fn Merger.stream(self) -> [Sent] { @routes.stream }
 
+// The channel that the merge was asked to play on.
+pub spec fn Merger.onto(self) -> Channel? { @routes.onto }
+
 pub fn Merger.new(recordings: [Recording], onto: Channel?) -> Merger {
   claim result.timeline.recordings == recordings and not result.timeline.is_in_sysex()
+  claim result.onto() == onto
   claim result.stream().size == 0 and every sent in result.timeline.sent { sent.size == 0 }
 
   Merger { timeline: Timeline.new(recordings), routes: Router.new(recordings.size, onto) }
@@ -41,9 +45,10 @@ pub fn Merger.new(recordings: [Recording], onto: Channel?) -> Merger {
 pub fn Merger.next(edit self) -> Turn? {
   spec sent = old @timeline.sent
   claim terminates
-  claim @timeline.recordings == old @timeline.recordings
+  claim @timeline.recordings == old @timeline.recordings and @onto() == (old self).onto()
   claim if result is some(turn) {
     turn.time == @timeline.time
+      and turn.onto == @onto()
       and @stream()
         == (old self).stream() + [Sent { source: turn.arrival.source, events: turn.events }]
       and turn.arrival.source < sent.size
@@ -58,19 +63,37 @@ pub fn Merger.next(edit self) -> Turn? {
     every source, each in @timeline.recordings { same_order(sent[source], each.events) }
   }
 
-  // After the whole merged stream so far, the event means what it would after its source's alone.
+  // After the whole merged stream so far, the event means what it would after its source's alone,
+  // on the channel that it came on.
   claim if result is some(turn) {
     every channel in 0..16 {
       every habits: receiver.Habits {
         router.keeps_meaning(
           channel,
-          turn.arrival.event,
+          router.moved(turn.arrival.event, @onto()),
           turn.events,
           receiver.real(habits, channel, turn.arrival.source, (old self).stream()),
-          receiver.meant(habits.clears_lsb, channel, events_in(sent[turn.arrival.source])),
+          receiver.meant(
+            habits.clears_lsb,
+            router.came_on(turn.arrival.event),
+            events_in(sent[turn.arrival.source]),
+          ),
         )
       }
     }
+  }
+
+  // With a channel given, nothing goes out on another, not even what the merger adds.
+  claim if result is some(turn) and @onto() is some(channel) {
+    every each in turn.events {
+      if each is :message(message) and message.status <= 0xEF { message.status % 16 == channel }
+    }
+  }
+
+  // A note goes out by itself, still on or off, with its own key and velocity.
+  claim if result is some(turn) and turn.arrival.event is :message(note) and note.status <= 0x9F {
+    turn.events is [:message(out)]
+      and (out.status / 16, out.first, out.second) == (note.status / 16, note.first, note.second)
   }
 
   // Only real-time bytes get inside a SysEx, and it isn't left open.

@@ -51,7 +51,7 @@ pub spec fn Router.played(self, source: Int) -> [Event] {
 }
 
 pub fn Router.new(source_count: Size, onto: Channel?) -> Router {
-  claim result.source_count() == source_count and result.stream.size == 0
+  claim result.source_count() == source_count and result.onto == onto and result.stream.size == 0
   claim every source in 0..source_count { result.played(source).size == 0 }
 
   Router { onto, sources: List.filled(source_count, Source {}) }
@@ -60,24 +60,24 @@ pub fn Router.new(source_count: Size, onto: Channel?) -> Router {
 // Returns the events that give a source's event its own meaning in the merged stream. Call it in
 // the order that events go out, which isn't always the order that they arrive in.
 pub fn Router.route(edit self, source: Size, event: Event) -> List<Event> {
-  claim passes_on(event, result)
+  claim passes_on(moved(event, @onto), result)
 
   // On every channel of every receiver, whatever was sent before and by whichever source, the event
-  // means what it would if the receiver had heard only this source.
+  // means what it would if the receiver had heard only this source, on the channel that it came on.
   claim every channel in 0..16 {
     every habits: Habits {
       keeps_meaning(
         channel,
-        event,
+        moved(event, @onto),
         result,
         real(habits, channel, source, old @stream),
-        meant(habits.clears_lsb, channel, (old self).played(source)),
+        meant(habits.clears_lsb, came_on(event), (old self).played(source)),
       )
     }
   }
 
   claim @stream == old @stream + [Sent { source, events: result }]
-  claim @source_count() == (old self).source_count()
+  claim @source_count() == (old self).source_count() and @onto == old @onto
   claim every each in 0..@source_count() {
     @played(each) == (old self).played(each) + if each == source { [event] } else { [] }
   }
@@ -110,7 +110,7 @@ fn forward(
   event: Event,
   onto: Channel?,
 ) -> List<Event> {
-  claim passes_on(event, result)
+  claim passes_on(moved(event, onto), result)
   claim every channel in 0..16 {
     every clears_lsb: Bool {
       own[channel].alone(clears_lsb)
@@ -137,10 +137,10 @@ fn forward(
       if (old outputs)[channel].is_true_of(source, before) {
         keeps_meaning(
           channel,
-          event,
+          moved(event, onto),
           result,
           before,
-          (old own)[channel].alone(before.bank.clears_lsb),
+          (old own)[came_on(event)].alone(before.bank.clears_lsb),
         )
       }
     }
@@ -215,6 +215,20 @@ fn OutputChannel.forward(
 
 fn events_on(channel: Channel, controls: [Control]) -> List<Event> {
   controls.map(control => Event.message(control.on(channel)))
+}
+
+// The event as it goes out. Only the low four bits of a channel message's status are changed.
+pub spec fn moved(event: Event, onto: Channel?) -> Event {
+  if onto is some(channel) and event is :message(message) and message.status <= 0xEF {
+    :message(Message { ..message, status: message.status / 16 * 16 + channel })
+  } else {
+    event
+  }
+}
+
+// An event with no channel means the same on any, so it doesn't matter which this returns for one.
+pub spec fn came_on(event: Event) -> Int {
+  if event is :message(message) { Int(message.status) % 16 } else { 0 }
 }
 
 // The event goes last, unless it's a selection. Only selections and, on the event's own channel,
