@@ -25,3 +25,7 @@ echo "the merge took $(( $(date +%s) - start )) s"
 "$PROGRAM" merged.mid -o played > /dev/null
 "$PROGRAM" a b -o /dev/stdout 2> /dev/null | cmp - played
 tail -n 1 played | grep -q '^3600000: '
+
+# With the second knob on channel 10, --channel 1 gives the same stream.
+sed '1s/B0/B9/' b > pads
+"$PROGRAM" a pads --channel 1 -o /dev/stdout 2> /dev/null | cmp - played
