@@ -57,3 +57,58 @@ out. A `/` separates a source's lines.
    that it failed, but the second exits with 0 and replaces out.txt with just b.txt's part.
 10. **Should zeros after a MIDI file's last chunk always be refused?** 7 or 9 of them are, but 8 or 16
     pass as empty unknown chunks.
+
+## 2027-01-08, second review, at 150a827
+**No bug was found.**
+
+### What was tried
+- 6,000 random merges of one to eight text sources, with many ties, messages split across lines, damage,
+  comments that look like MIDI and mixed line ends, some with `--channel`. A model written for this
+  review checked each event's exact time and place, each value's parameter, each row of the list with
+  its wait, each damage report's line, and the exit code.
+- Each of those results, merged again. Nothing was lost or moved, though selections and coarse values
+  were added, since the sources had become one.
+- Ways to reach a source through `--out`: a hard link, `..` after a link or a missing folder, a trailing
+  slash and an open descriptor. All were refused.
+- Closed and full standard streams, named pipes, and slow readers on sockets, non-blocking pipes and a
+  terminal. No stream or list was cut short without an error.
+- A text source cut at every byte, one named twice, UTF-16, RMID, and two MIDI files joined together.
+- 5,000 source files, 256 tracks that all change tempo, a 60 MB line through a pipe, and 900,000 SysExes
+  and Song Positions waiting behind a SysEx. Each took under 2 s.
+
+### For the owner to decide
+The ten questions above are still open. These follow from README.md and NOTES.md too, and each was seen
+with no warning of the harm.
+
+11. **Should a file that's already at `--out` be replaced without asking?** With keys.txt and pads.txt in
+    a folder, `midimerge -o *.txt` replaces keys.txt with the pads' part, and the keyboard's take is gone.
+    The two gaps that README.md names also lost a recording: one that's piped in by `cat`, and a link at
+    `--out` that's pointed at a source during the merge.
+12. **Should active sensing (FE) be passed on?** A receiver that obeys it stops all notes after 300 ms
+    of silence, and the list doesn't show it.
+    - A is `0: FE / 250: FE`, and B is `0: 90 3C 64 / 5000: 3C 00`. The merge is silent from 250 to
+      5000 ms, so such a receiver would end B's note at about 550 ms.
+    - The merge can also make that silence. `0: FE / 200: B0 63 01 62 08 / 400: FE` becomes
+      `0: FE / 400: FE`, and FEs behind a waiting Song Position are held until the SysEx ends.
+13. **Should plain sliders on controllers 0, 6, 32 and 38 be left alone?** They get values that nobody
+    played then.
+    - `0: B0 00 64` with another source's `10: C0 05` gives `10: 00 00 20 00 C0 05`, so the slider jumps
+      from 100 to 0.
+    - `0: B0 06 10 / 20: 26 7F` with another's `10: B0 06 70` gives `20: 06 10 26 7F`. Controller 6 jumps
+      back to 16, though no parameter was ever selected.
+14. **Should a step or a coarse value build on another source's value?** B is
+    `10: B0 63 01 62 08 06 10 26 70`, and A is `0: B0 63 01 62 08 06 40 26 05 / 20: 06 41`. The merge ends
+    with `20: 06 41`, so a plugin that keeps the fine half gets 8432, where A alone gives 8325. An
+    increment also steps from the other source's value.
+15. **Should two sources' time code be reported?** Its eight messages are interleaved, as in
+    `F1 20`, `F1 25`, `F1 30`, `F1 30`, so a receiver can put together a time that neither sent. The list
+    leaves them out, and the README's Limits mention only clocks.
+16. **Should a track that ends in zeros be reported?** A crash or an unfinished download can leave one.
+    Take `00903C64 60803C40 00903E64 60803E40 00FF2F00`, and zero its last 12 bytes. It passes as a track
+    that lacks End of Track, with four note-offs of key 0 in place of the second note.
+17. **Should a bank that a SysEx selects be undone for the other sources?** After XG's
+    `0: F0 43 10 4C 08 00 01 40 F7`, another source's `10: C0 05` goes out with no bank, so an XG receiver
+    would take it from bank 64. README.md names this gap.
+18. **Is the README's 830 MB for an hour of two full cables meant as a limit?** Notes took 800 MB as text,
+    but channel pressure took 1.3 GB as MIDI files. With a path of 106 characters for one source, the
+    two took 1.8 and 3.5 GB as MIDI files, and up to 12 s.
