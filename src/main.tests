@@ -71,6 +71,23 @@ test "a source is never overwritten" with scenarios {
   })
 }
 
+fn refusal_to_replace(name: Str) -> CommandResult {
+  CommandResult {
+    exit_code: 2,
+    stderr: "midimerge: {name}: the file isn't empty, so only --force replaces it\n",
+  }
+}
+
+test "a recording that `-o *.txt` names as --out is kept" with scenarios {
+  with_tool(() => {
+    write_file("keys.txt", "0: 90 3C 64\n")
+    write_file("pads.txt", "10: 99 24 7F\n")
+    result = run_command("-o keys.txt pads.txt")
+    expect read_file("keys.txt") == "0: 90 3C 64\n"
+    expect result == refusal_to_replace("keys.txt")
+  })
+}
+
 test "it needs a source, and a place that it can write to" with scenarios {
   with_tool(() => {
     expect run_command("-o new").exit_code == 2
