@@ -1,7 +1,9 @@
 import server/scenarios {
-  CommandResult, check_all_or_nothing, read_file, read_file_bytes, run_command, write_file,
+  CommandResult, check_all_or_nothing, check_concurrent, read_file, read_file_bytes, run_command,
+  write_file,
 }
 
+import sim
 import ./helpers { file_with, hex }
 
 const keys = "# Two notes\r\n0: 90 3C F8 64\r\n2.5: 3C 00\r\n"
@@ -85,6 +87,48 @@ test "a recording that `-o *.txt` names as --out is kept" with scenarios {
     result = run_command("-o keys.txt pads.txt")
     expect read_file("keys.txt") == "0: 90 3C 64\n"
     expect result == refusal_to_replace("keys.txt")
+  })
+}
+
+test "without --force, no run changes a file that has anything in it" (first: u8, rest: List<u8>)
+    with scenarios {
+  with_tool(() => {
+    contents: List<u8> = [first] + rest
+    for (name, options) in [("take", ""), ("take.bin", " --raw"), ("take.mid", " --channel 2")] {
+      write_file(name, contents)
+      for sources in ["keys", "keys late"] {
+        result = run_command("{sources} -o {name}{options}")
+        expect read_file_bytes(name) == contents
+        expect result == refusal_to_replace(name)
+      }
+    }
+  })
+}
+
+test "a file that another program saves at --out during the run is kept" with scenarios {
+  with_tool(() => {
+    operation = each(1..=40)
+    (result, was_first) = sim.pause_at_file_operation(
+      operation,
+      1m,
+      () => run_command("keys -o new"),
+      _ => {
+        is_first = read_file("new") is none
+        write_file("new", "0: FE\n")
+        is_first
+      },
+    )
+
+    if operation == 40 { expect was_first is none }  // So no operation was left out.
+    if was_first is not none { expect read_file("new") == "0: FE\n" }
+    if was_first == true { expect result == refusal_to_replace("new") }
+  })
+}
+
+test "of two runs at once with one --out, just one writes it" with scenarios {
+  with_tool(() => {
+    if each(false, true) { write_file("new", "") }
+    check_concurrent("keys -o new", "knobs -o new")
   })
 }
 
