@@ -11,7 +11,8 @@ None.
    lost.
 5. No note or change that I played is lost, sent early or put out of order, and I'm told of any
    damaged bytes that were left out.
-6. A run never overwrites my recordings, or leaves half a file.
+6. A run never overwrites one of its sources, or leaves half a file. Without `--force`, it never
+   replaces a file that has anything in it.
 7. A SysEx that lacks its F7 gives the same merged stream and list as it would with an F7 straight
    after its last data byte.
 8. A MIDI file that it writes is valid, and plays each message of the merged stream once, in the order
@@ -21,6 +22,8 @@ None.
 11. `--channel` changes no note's key, velocity, time or order.
 
 ## Other rules
+- Without `--force`, a file that turns up at `--out` during the merge is refused too. Any link that leads
+  where standard output does counts as `/dev/stdout`, but that file's own name doesn't.
 - Lines end with LF or CR LF. A source with a CR in the middle of a line is refused.
 - Each source, and the receiver, starts as at power-up: no status, no parameter selected, and bank 0.
 - A selection that no value follows isn't sent, unless it's the deselection RPN 127/127. So

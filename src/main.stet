@@ -1,7 +1,9 @@
 import cli
+import file_changes { Snapshot }
 import io
 import printf
 import ./midi_file
+import ./out_file { NotEmpty }
 import ./outputs
 import ./recording { BadLine, Recording }
 import ./refusal { Refusal }
@@ -13,7 +15,8 @@ import ./stream_writer { Format }
 data Options {
   sources: Sources,
   out: cli.File,  // write the merged stream to FILE, as a MIDI file if that ends in .mid or .midi
-  raw: Bool,  // write it as bare MIDI bytes, with no times
+  force: Bool,  // replace FILE even if it isn't empty
+  raw: Bool,  // write the stream as bare MIDI bytes, with no times
   channel: ChannelNumber?,  // send every channel message out on channel N
 }
 
@@ -35,13 +38,27 @@ fn Origin.suffix(self) -> LogLine {
   if @track is some(number) { "#{number}" } else { "" }
 }
 
-claim never uses files except [files.read, io.save_or_print]
+claim never uses files except [
+  files.read,
+  io.save_or_print,
+  io.save_new,
+  Snapshot.replace_if_unchanged,
+]
+
 claim never uses io.save_or_print except [run]
+claim never uses io.save_new except [run]
+claim never uses Snapshot.replace_if_unchanged except [run]
 
 spec fn is_checked(source: cli.File, out: cli.File) -> Bool {
   any io.is_same_file(first, second) returned is_same {
     not is_same and first == source.path() and second == out.path()
   }
+}
+
+spec fn may_write(path: Path, options: Options) -> Bool {
+  path == options.out.path()
+    and (every source in options.sources { is_checked(source, options.out) })
+    and (options.force or out_file.has_nothing_to_lose(path))
 }
 
 // Returns one recording for a text source, or one for each track of a MIDI file.
@@ -103,6 +120,34 @@ fn refuse_to_overwrite(source: cli.File, out: cli.File) {
   }
 }
 
+fn refuse_to_replace(out: cli.File) {
+  out_file.refuse_to_replace(out.path()) catch e {
+    match e {
+      NotEmpty(_) => fail needs_force(out)
+      io.Error(cause) => fail Failure.write_failed("can't check --out: {cause}")
+    }
+  }
+}
+
+fn needs_force(out: cli.File) -> Failure {
+  :bad_input("{out}: the file isn't empty, so only --force replaces it")
+}
+
+fn write_stream(stream: [u8], out: cli.File, force: Bool) {
+  {
+    if force {
+      io.save_or_print(out.path(), add => add(stream))
+    } else {
+      out_file.write(out.path(), stream)
+    }
+  } catch e {
+    match e {
+      NotEmpty(_) => fail needs_force(out)
+      io.Error(cause) => fail Failure.write_failed("can't write the merged stream: {cause}")
+    }
+  }
+}
+
 // Returns true if there was any damage.
 fn report_damage(origins: [Origin], recordings: [Recording]) -> Bool {
   for at, origin in origins {
@@ -130,16 +175,17 @@ fn incomplete_list(cause: LogLine) -> Failure {
 }
 
 fn run(options: Options) -> u8 {
-  // Only --out is written, and only after each source was found to be a different file.
-  claim before io.save_or_print(out, _) {
-    out == options.out.path()
-      and every source in options.sources { is_checked(source, options.out) }
-  }
+  // Only --out is written, and only after each source was found to be a different file. Without
+  // --force, it was also found to have nothing to lose.
+  claim before io.save_or_print(out, _) { out is some(path) and may_write(path, options) }
+  claim before io.save_new(path, _, _) { may_write(path, options) }
+  claim before Snapshot.replace_if_unchanged(_, path, _, _) { may_write(path, options) }
 
   format = output_format(options)
   (origins, recordings) = read_sources(options.sources)
   for source in options.sources { refuse_to_overwrite(source, options.out) }
-  is_stdout_taken = is_out("/dev/stdout", options.out)
+  if not options.force { refuse_to_replace(options.out) }
+  is_stdout_taken = is_out(out_file.stdout(), options.out)
   is_damaged = report_damage(origins, recordings)
 
   names =
@@ -149,10 +195,7 @@ fn run(options: Options) -> u8 {
     fail Failure.bad_input("{options.out}: {too_long.message()}")
   }
 
-  io.save_or_print(options.out.path(), add => add(merged.stream)) catch e {
-    fail Failure.write_failed("can't write the merged stream: {e}")
-  }
-
+  write_stream(merged.stream, options.out, options.force)
   print_list(merged.list, is_stdout_taken)
   if is_damaged { 1 } else { 0 }
 }

@@ -67,7 +67,7 @@ test "a source that can't be read stops the run before anything is written" with
 
 test "a source is never overwritten" with scenarios {
   with_tool(() => {
-    expect run_command("{each("knobs keys", "keys knobs", "keys")} -o ./keys")
+    expect run_command("{each("knobs keys", "keys knobs", "keys")} -o ./keys{each("", " --force")}")
       == CommandResult { exit_code: 2, stderr: "midimerge: keys: a source can't also be --out\n" }
     expect read_file("keys") == keys
   })
@@ -132,6 +132,25 @@ test "of two runs at once with one --out, just one writes it" with scenarios {
   })
 }
 
+test "--force replaces a file, and an empty one needs no --force" with scenarios {
+  with_tool(() => {
+    write_file("keys.txt", "0: 90 3C 64\n")
+    write_file("pads.txt", "10: 99 24 7F\n")
+    (contents, option) = each(("5: C0 01\n", " --force"), ("", " --force"), ("", ""))
+    write_file("merged.txt", contents)
+    expect run_command("keys.txt pads.txt{option} --out merged.txt") == CommandResult {
+      stdout: """
+           time (ms)  source    ch  event
+               0.000  keys.txt   1  note on C4 (60), velocity 100
+              10.000  pads.txt  10  note on C2 (36), velocity 127
+
+        """,
+    }
+
+    expect read_file("merged.txt") == "0: 90 3C 64\n10: 99 24 7F\n"
+  })
+}
+
 test "it needs a source, and a place that it can write to" with scenarios {
   with_tool(() => {
     expect run_command("-o new").exit_code == 2
@@ -141,13 +160,13 @@ test "it needs a source, and a place that it can write to" with scenarios {
 }
 
 test "whatever fails, the stream is the old one or the new one" with scenarios {
-  with_tool(() => check_all_or_nothing("keys knobs -o old"))
+  with_tool(() => check_all_or_nothing("keys knobs -o {each("old --force", "new")}"))
 }
 
 test "whatever fails, a MIDI file is the old one or the new one" with scenarios {
   with_tool(() => {
     expect run_command("keys -o old.mid").exit_code == 0
-    check_all_or_nothing("keys knobs -o old.mid")
+    check_all_or_nothing("keys knobs -o old.mid --force")
   })
 }
 
@@ -368,7 +387,7 @@ test "tracks go at their file's place, and its tempo holds for no other file" wi
     write_file("plain", file_with("0001 0001 0001", ["01C004"]))
     expect run_command("fast.txt text.mid plain --out new").exit_code == 0
     expect read_file("new") == "500: C0 01 02 03 04\n"
-    expect run_command("plain fast.txt text.mid --out new").exit_code == 0
+    expect run_command("plain fast.txt text.mid --out new --force").exit_code == 0
     expect read_file("new") == "500: C0 04 01 02 03\n"
   })
 }
@@ -524,7 +543,7 @@ test "--channel changes no report of damage" with scenarios {
   with_tool(() => {
     write_file("a.txt", "0: 3C 64\n1: 90 3C 99 24 7F\n2: F0 01\n")
     result = run_command("a.txt --channel 4 --out new")
-    expect (result.exit_code, result.stderr) == (1, run_command("a.txt --out old").stderr)
+    expect (result.exit_code, result.stderr) == (1, run_command("a.txt --out plain").stderr)
     expect read_file("new") == "1: 93 24 7F\n2: F0 01 F7\n"
   })
 }

@@ -34,7 +34,7 @@ expect_exit 0 sh -c '"$PROGRAM" b --raw -o /dev/stdout | cat > played'
 cmp raw played
 
 # However --out names standard output, it gets just the stream, and the list goes to standard error.
-"$PROGRAM" a b -o merged > expected_list
+"$PROGRAM" a b -o merged --force > expected_list
 ln -s /dev/stdout to_stdout
 for out in /dev/stdout /dev/fd/1 to_stdout; do
   for redirection in '> played' '| cat > played'; do
@@ -51,13 +51,52 @@ diff expected_list errors
 cp a original
 ln -s a link
 expect_exit 2 "$PROGRAM" a b -o link
+expect_exit 2 "$PROGRAM" a b -o link --force
 diff original a
+
+# Without --force, nor is any other file that has something in it, however --out leads there.
+ln a hard_link
+for out in a link hard_link 'a >> a' '/dev/fd/3 3>> a'; do
+  expect_exit 2 sh -c "\"\$PROGRAM\" b -o $out"
+  grep -q -e --force errors
+  diff original a
+done
+expect_exit 2 sh -c 'cat a | "$PROGRAM" /dev/stdin b -o a'
+expect_exit 3 sh -c '"$PROGRAM" b -o link 1< a'
+diff original a
+
+# Standard output needs no --force, wherever it leads.
+for out in /dev/stdout /dev/fd/1 to_stdout; do
+  cp b played
+  expect_exit 0 sh -c "\"\$PROGRAM\" a b -o $out >> played"
+  cat b expected | diff - played
+done
+
+# Nor does a device, a named pipe, a link to no file yet, or a descriptor whose file is empty.
+expect_exit 0 "$PROGRAM" a b -o /dev/null
+mkfifo pipe
+timeout 20 cat pipe > played &
+expect_exit 0 "$PROGRAM" a b -o pipe
+wait
+diff expected played
+ln -s later dangling
+expect_exit 0 "$PROGRAM" a b -o dangling
+diff expected later
+for out in '/dev/fd/3 3> played' '/dev/stderr 2> played'; do
+  expect_exit 0 sh -c "\"\$PROGRAM\" a b -o $out"
+  diff expected played
+done
+
+# The run's own report of damage doesn't count as something in standard error's file.
+printf '0: 3C\n' > damaged
+expect_exit 1 "$PROGRAM" a b damaged -o /dev/stderr
+tail -n +2 errors | diff expected -
 
 # Raw bytes aren't mistaken for a timed stream.
 expect_exit 2 "$PROGRAM" raw -o never
 [ ! -e never ]
 
-[ ! -c /dev/full ] || expect_exit 3 sh -c '"$PROGRAM" a -o merged > /dev/full'
+[ ! -c /dev/full ] || expect_exit 3 sh -c '"$PROGRAM" a -o merged --force > /dev/full'
 [ ! -c /dev/full ] || expect_exit 3 sh -c '"$PROGRAM" a -o /dev/stdout 2> /dev/full'
 
 # A MIDI file can come down a pipe too, even a byte at first.

@@ -20,7 +20,7 @@ start=$(date +%s)
 [ "$(grep -c ' b  .*NRPN 1/9 coarse' list)" = $count ]
 [ "$(grep -c '63 01 62 08 06 .. F8 63 01 62 09 06 ..$' merged)" = $count ]
 
-"$PROGRAM" dump a -o merged > list
+"$PROGRAM" dump a -o merged --force > list
 grep -q "SysEx of $((2 * count + 2)) bytes" list
 [ "$(grep -c 'NRPN 1/8 coarse.*waited' list)" = $count ]
 [ "$(grep -c ': 01 02 F8$' merged)" = $((count - 1)) ]
@@ -36,7 +36,7 @@ awk -v n=$count 'BEGIN {
 }' > unended
 awk -v n=$count 'BEGIN { for (t = 1; t <= n; t++) print t ": F0 7D FE"; print n ": F6" }' > short
 
-"$PROGRAM" unended short a -o merged > list
+"$PROGRAM" unended short a -o merged --force > list
 grep -q " 0.000  unended .*SysEx of $((2 * count + 2)) bytes" list
 [ "$(grep -c 'SysEx of 3 bytes' list)" = $count ]
 [ "$(grep -c 'NRPN 1/8 coarse' list)" = $count ]
