@@ -32,6 +32,13 @@ test "a SysEx that is never ended doesn't hold up the others for good" {
   expect merged(["0: F0 7D\n2: 01", "1: C0 05"]) == "0: F0 7D\n2: 01 F7 C0 05\n"
 }
 
+test "Start and Stop don't overtake their source's notes" {
+  expect merged(["0: F0 01\n10: F7", "2: C0 05\n3: FA\n4: 90 3C 64\n5: FC"])
+    == "0: F0 01\n10: F7 C0 05 FA 90 3C 64 FC\n"
+  expect merged(["0: F0 01\n10: F7", "1: FC\n2: C0 05 F8\n3: FA\n4: F8 90 3C 64\n5: FC\n6: FB"])
+    == "0: F0 01\n1: FC\n2: F8\n10: F7 C0 05 FA F8 90 3C 64 FC FB\n"
+}
+
 test "silent sources make an empty stream" { expect merged(["", "5:"]) == "" }
 
 test "each event goes out just when it is due, and means what it would from its source alone" (
