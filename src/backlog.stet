@@ -1,7 +1,7 @@
 // One source's events that are waiting for the output. They leave in order, except that a clock may
 // pass ordinary messages. A clock here is any real-time byte but System Reset.
 import ./midi { Event }
-import ./order { is_clock, is_timing, same_order, timing, unblocked_clock }
+import ./order { is_timing, may_interrupt, same_order, timing, unblocked }
 import ./recording { Timed }
 
 // `behind` starts at the first event that a clock mustn't pass, so finding that takes no search.
@@ -25,7 +25,7 @@ pub fn Backlog.new() -> Backlog {
 
 // Whether the event may pass all that is waiting here, and go into another source's SysEx.
 pub fn Backlog.lets_pass(self, event: Event) -> Bool {
-  claim result == (is_clock(event) and timing(@events()).size == 0)
+  claim result == may_interrupt(event, @events())
 
   can_interrupt(event) and @behind.is_empty()
 }
@@ -55,14 +55,14 @@ pub fn Backlog.pop(edit self) -> Timed? {
 
 // Returns a clock that had to wait, and now has only ordinary messages ahead of it.
 pub fn Backlog.free_clock(self) -> Timed? {
-  claim result == unblocked_clock(@events())
+  claim result == unblocked(@events())
 
   barrier = try @behind.first()
   if can_interrupt(barrier.event) { barrier } else { none }
 }
 
 pub fn Backlog.pop_free_clock(edit self) -> Timed? {
-  claim result == unblocked_clock((old self).events())
+  claim result == unblocked((old self).events())
   claim if result is some(clock) {
     same_order([clock] + @events(), (old self).events())
   } else {

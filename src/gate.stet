@@ -2,7 +2,7 @@
 // last, and meanwhile the other sources' events wait, apart from their real-time bytes.
 import ./backlog { Backlog }
 import ./midi { Event }
-import ./order { is_clock, same_order, timing, unblocked_clock }
+import ./order { is_clock, is_transport, may_interrupt, same_order, unblocked }
 import ./recording { Timed }
 import ./stream_text { Milliseconds }
 
@@ -30,7 +30,7 @@ pub spec fn Gate.can_release(self, source: Int) -> Bool {
   if @is_open_to(source) {
     @waiting(source).size > 0
   } else {
-    unblocked_clock(@waiting(source)) is not none
+    unblocked(@waiting(source)) is not none
   }
 }
 
@@ -53,11 +53,9 @@ pub fn Gate.admit(edit self, arrival: Arrival) -> Bool {
   claim if result { leaves_sysex_whole(old @holder, arrival) }
   claim @holder == if result { holder_after(old @holder, arrival) } else { old @holder }
 
-  // Only another source's SysEx makes an event wait, and a clock waits only behind its own source's
-  // timing events.
-  claim result
-    == ((old self).is_open_to(arrival.source)
-      or (is_clock(arrival.event) and timing(waited).size == 0))
+  // Only another source's SysEx makes an event wait. Even then a clock waits only behind its own
+  // source's timing events, and a Start, Continue or Stop only behind any event of its own source.
+  claim result == ((old self).is_open_to(arrival.source) or may_interrupt(arrival.event, waited))
 
   // An event that doesn't go is kept, last among its source's, and nothing else changes.
   claim @source_count() == (old self).source_count()
@@ -157,7 +155,7 @@ fn Gate.note_sent(edit self, arrival: Arrival) {
 }
 
 pub spec fn leaves_sysex_whole(holder: Size?, sent: Arrival) -> Bool {
-  holder is none or holder == sent.source or is_clock(sent.event)
+  holder is none or holder == sent.source or is_clock(sent.event) or is_transport(sent.event)
 }
 
 pub spec fn holder_after(holder: Size?, sent: Arrival) -> Size? {

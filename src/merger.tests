@@ -78,6 +78,29 @@ test "each event goes out just when it is due, and means what it would from its 
   }
 }
 
+// For each Start, Continue or Stop, its byte and how many of these events come before it.
+fn transport_places(events: [Event]) -> List<(Event, Int)> {
+  var places = List<(Event, Int)>()
+  for at, event in events {
+    if event is :real_time(0xFA..=0xFC) { places.push((event, at)) }
+  }
+
+  places
+}
+
+test "a Start, Continue or Stop keeps its place among all that its source sent" (
+  seed: u64,
+  is_noise: Bool,
+) {
+  sources = if is_noise { players.noise(seed) } else { players.performance(seed, true) }
+  recordings = sources.map(text => recording_of(text))
+  var turns = Timeline.new(recordings), sent = List.filled(sources.size, List<Event>())
+  while turns.next() is some(arrival) { sent[arrival.source].push(arrival.event) }
+  for source, played in recordings {
+    expect transport_places(sent[source]) == transport_places(played.events.map(each => each.event))
+  }
+}
+
 fn sources_other_than(own: Int, count: Size) -> List<Int> {
   List.filled_by(count, source => source).filter(source => source != own)
 }

@@ -3,8 +3,11 @@
 import ./midi { Event }
 import ./recording { Timed }
 
-// Any real-time byte but System Reset counts as a clock.
-pub spec fn is_clock(event: Event) -> Bool { event is :real_time(0xF8..=0xFE) }
+// Start, Continue and Stop.
+pub spec fn is_transport(event: Event) -> Bool { event is :real_time(0xFA..=0xFC) }
+
+// Any other real-time byte but System Reset counts as a clock.
+pub spec fn is_clock(event: Event) -> Bool { event is :real_time(0xF8 | 0xF9 | 0xFD | 0xFE) }
 
 // The real-time bytes, Song Position and Song Select.
 pub spec fn is_timing(event: Event) -> Bool {
@@ -23,8 +26,14 @@ pub spec fn same_order(first: [Timed], second: [Timed]) -> Bool {
   without_clocks(first) == without_clocks(second) and timing(first) == timing(second)
 }
 
-// The clock among these waiting events that no other timing event is ahead of.
-pub spec fn unblocked_clock(waiting: [Timed]) -> Timed? {
+// Whether the event may go into another source's SysEx, while these of its own source wait.
+pub spec fn may_interrupt(event: Event, waiting: [Timed]) -> Bool {
+  (is_clock(event) and timing(waiting).size == 0) or (is_transport(event) and waiting.size == 0)
+}
+
+// The one among these waiting events that may go into another source's SysEx.
+pub spec fn unblocked(waiting: [Timed]) -> Timed? {
+  if waiting.first() is some(oldest) and is_transport(oldest.event) { return oldest }
   if timing(waiting).first() is some(first) and is_clock(first.event) { first } else { none }
 }
 
