@@ -20,6 +20,7 @@ None.
 9. A track merges exactly as a text source with the same bytes at the same times would.
 10. With `--channel N`, every channel message in the merged stream is on channel N.
 11. `--channel` changes no note's key, velocity, time or order.
+12. A Start, Continue or Stop keeps its place among all that its source sent.
 
 ## Other rules
 - Without `--force`, a file that turns up at `--out` during the merge is refused too. Any link that leads
@@ -40,6 +41,8 @@ None.
   incremented or decremented since. It outlasts a repeat of the same selection.
 - A System Reset waits for another source's SysEx, as a message does. A source's real-time bytes wait
   behind its own waiting System Reset, Song Position or Song Select.
+- A message's place among real-time bytes is that of its last byte, and a selection's is that of the
+  value that it's sent for.
 - A System Reset doesn't disturb a partly read message either, but the merged stream gives a status
   after it. The undefined real-time bytes F9 and FD are passed on.
 - A SysEx lacks its F7 if its source's next status byte, apart from real-time ones, is any other, or

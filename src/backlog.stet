@@ -1,5 +1,6 @@
 // One source's events that are waiting for the output. They leave in order, except that a clock may
-// pass ordinary messages. A clock here is any real-time byte but System Reset.
+// pass ordinary messages. A clock here is any real-time byte but Start, Continue, Stop and System
+// Reset.
 import ./midi { Event }
 import ./order { is_timing, may_interrupt, same_order, timing, unblocked }
 import ./recording { Timed }
@@ -27,7 +28,7 @@ pub fn Backlog.new() -> Backlog {
 pub fn Backlog.lets_pass(self, event: Event) -> Bool {
   claim result == may_interrupt(event, @events())
 
-  can_interrupt(event) and @behind.is_empty()
+  @can_interrupt(event) and @behind.is_empty()
 }
 
 pub fn Backlog.push(edit self, timed: Timed) {
@@ -53,24 +54,24 @@ pub fn Backlog.pop(edit self) -> Timed? {
   @ahead.pop_front() else @pop_barrier()
 }
 
-// Returns a clock that had to wait, and now has only ordinary messages ahead of it.
-pub fn Backlog.free_clock(self) -> Timed? {
+// Returns a real-time byte that had to wait, and now has nothing ahead of it that it mustn't pass.
+pub fn Backlog.free_byte(self) -> Timed? {
   claim result == unblocked(@events())
 
   barrier = try @behind.first()
-  if can_interrupt(barrier.event) { barrier } else { none }
+  if @can_interrupt(barrier.event) { barrier } else { none }
 }
 
-pub fn Backlog.pop_free_clock(edit self) -> Timed? {
+pub fn Backlog.pop_free_byte(edit self) -> Timed? {
   claim result == unblocked((old self).events())
-  claim if result is some(clock) {
-    same_order([clock] + @events(), (old self).events())
+  claim if result is some(free) {
+    same_order([free] + @events(), (old self).events())
   } else {
     @events() == (old self).events()
   }
 
-  if @free_clock() is none { return none }
-  proof order.clock_may_pass(@ahead.items(), @behind.items())
+  if @free_byte() is none { return none }
+  proof order.may_pass(@ahead.items(), @behind.items())
   @pop_barrier()
 }
 
@@ -94,8 +95,12 @@ fn Backlog.pop_barrier(edit self) -> Timed? {
   barrier
 }
 
-// A reset is a real-time byte, but it would wipe out the SysEx that it interrupted.
-fn can_interrupt(event: Event) -> Bool { event is :real_time(byte) and byte != midi.system_reset }
+// A reset is a real-time byte, but it would wipe out the SysEx that it interrupted. And a Stop that
+// passed a note would leave it to sound afterward.
+fn Backlog.can_interrupt(self, event: Event) -> Bool {
+  :real_time(byte) = event else return false
+  if midi.starts_or_stops(byte) { @ahead.is_empty() } else { byte != midi.system_reset }
+}
 
 // A Continue that overtook its Song Position would play from the wrong place. Once one real-time
 // byte waits, the later ones have to wait too, to stay in order.

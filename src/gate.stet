@@ -114,7 +114,7 @@ pub fn Gate.release(edit self) -> Arrival? {
   timed = try if @holder is none or @holder == source {
     waiting.pop()
   } else {
-    waiting.pop_free_clock()
+    waiting.pop_free_byte()
   }
 
   arrival = Arrival { time: timed.time, source, event: timed.event }
@@ -139,7 +139,7 @@ fn Gate.next_source(self) -> Size? {
       every each in 0..source { not @can_release(each) }
     }
 
-    next = (if @holder is none { waiting.first() } else { waiting.free_clock() }) else continue
+    next = (if @holder is none { waiting.first() } else { waiting.free_byte() }) else continue
     if earliest is some(other) and other.time <= next.time { continue }
     earliest = Arrival { time: next.time, source, event: next.event }
   }

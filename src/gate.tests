@@ -59,13 +59,30 @@ test "once its Song Position has gone, a clock doesn't wait for the next SysEx t
     (1, song_position),
     (2, :sysex_start),
     (1, note),
-    (1, resume),
+    (1, clock),
     (0, :sysex_end),
     (1, clock),
     (1, song_position),
     (1, clock),
     (2, :sysex_end),
   ]) == [0, 5, 1, 2, 4, 6, 9, 3, 7, 8]
+}
+
+test "a Start, Continue or Stop waits just while an earlier event of its own source does" {
+  transport: Event = :real_time(each(0xFA, 0xFB, 0xFC))
+  expect order_of([
+    (0, :sysex_start),
+    (1, transport),
+    (1, note),
+    (2, :sysex_start),
+    (1, transport),
+    (1, note),
+    (1, clock),
+    (1, transport),
+    (1, clock),
+    (0, :sysex_end),
+    (2, :sysex_end),
+  ]) == [0, 1, 9, 2, 3, 4, 6, 10, 5, 7, 8]
 }
 
 test "a reset waits for another source's SysEx, but not for its own" {

@@ -33,6 +33,9 @@ pub type Event = message(Message) | real_time(RealTime) | sysex_start | sysex_da
 // The real-time byte that returns a receiver to how it was at power-up.
 pub const system_reset: RealTime = 0xFF
 
+// Whether the byte is a Start, a Continue or a Stop.
+pub fn starts_or_stops(byte: RealTime) -> Bool { byte is 0xFA..=0xFC }
+
 // Whether the event sets the song or the position that later Start, Continue and clock bytes play
 // from.
 pub fn Event.is_cue(self) -> Bool { self is :message(message) and message.status is 0xF2 | 0xF3 }

@@ -64,8 +64,8 @@ pub spec fn framing_when(is_in_sysex: Bool) -> Framing {
   if is_in_sysex { :inside } else { :outside }
 }
 
-pub proof fn clock_may_pass(ahead: [Timed], behind: [Timed]) {
-  require timing(ahead).size == 0, behind.size > 0, is_clock(behind[0].event)
+pub proof fn may_pass(ahead: [Timed], behind: [Timed]) {
+  require behind.size > 0, may_interrupt(behind[0].event, ahead)
   claim same_order([behind[0]] + (ahead + behind[1..]), ahead + behind)
 }
 

@@ -7,8 +7,9 @@ import ./model { Habits, Heard }
 // is moved, but it still means what it did on the channel that it came on.
 pub data Due { time: Int, source: Int, meant: Heard }
 
-fn is_clock(event: Due) -> Bool { event.meant.bytes[0] is 0xF8..=0xFE }
-fn holds_clocks(event: Due) -> Bool { event.meant.bytes[0] is 0xF2 | 0xF3 | 0xFF }
+fn is_clock(event: Due) -> Bool { event.meant.bytes[0] is 0xF8 | 0xF9 | 0xFD | 0xFE }
+fn is_transport(event: Due) -> Bool { event.meant.bytes[0] is 0xFA..=0xFC }
+fn holds_clocks(event: Due) -> Bool { event.meant.bytes[0] is 0xF2 | 0xF3 | 0xFA..=0xFC | 0xFF }
 
 // The source as it would be if each SysEx that lacks its F7 had one straight after its last data
 // byte, or after its F0 if it has no data.
@@ -37,8 +38,10 @@ pub fn with_every_f7(source: Str) -> Text {
 fn find_next(waiting: [Due], sysex_source: Int?) -> Int? {
   holder = sysex_source else return if waiting.is_empty() { none } else { 0 }
   if waiting.find_where(event => event.source == holder) is some(at) { return at }
-  var held = Set<Int>()
+  var held = Set<Int>(), seen = Set<Int>()
   for at, event in waiting {
+    if is_transport(event) and not seen.has(event.source) { return at }
+    seen.add(event.source)
     if holds_clocks(event) { held.add(event.source) }
     if is_clock(event) and not held.has(event.source) { return at }
   }
