@@ -407,6 +407,29 @@ test "a track's damage is reported by track and time, and the rest is merged" wi
   })
 }
 
+test "a track whose tail was zeroed is merged, and reported as damaged" with scenarios {
+  with_tool(() => {
+    write_file("take.mid", file_with("0000 0001 0060", ["00903C64 60803C40" + "00".repeat(12)]))
+    result = run_command("take.mid --out new")
+    expect result.exit_code == 1
+    expect result.stderr
+      == "midimerge: take.mid: at 500 ms: the track lacks End of Track, so it may be cut short\n"
+    expect read_file("new") == "0: 90 3C 64\n500: 80 3C 40 00 00 00 00 00 00 00 00\n"
+  })
+}
+
+test "an empty track is reported as damaged" with scenarios {
+  with_tool(() => {
+    write_file("a.txt", "0: 90 3C 64\n")
+    write_file("cut.mid", file_with("0000 0001 0060", [""]))
+    result = run_command("a.txt cut.mid --out new")
+    expect result.exit_code == 1
+    expect result.stderr
+      == "midimerge: cut.mid: at 0 ms: the track lacks End of Track, so it may be cut short\n"
+    expect read_file("new") == "0: 90 3C 64\n"
+  })
+}
+
 test "format 2 or a broken file is refused, and nothing is written" with scenarios {
   with_tool(() => {
     write_file("songs.dat", hex("4D546864 00000006 000200010060 4D54726B 00000000"))
