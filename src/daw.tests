@@ -3,7 +3,10 @@
 import random { Rng }
 import ./helpers { chunk }
 
-pub data Take { file: List<u8>, texts: List<Text> }
+pub data Take { file: List<u8>, tracks: List<Part> }
+
+// A track, whose events lie between `start` and `end` in the file.
+pub data Part { text: Text, start: Size, end: Size, has_end_of_track: Bool }
 
 // `given` is the MIDI bytes that the event stands for.
 data Event { tick: Int, written: List<Int>, given: List<Int> = [], tempo: Int? = none }
@@ -96,7 +99,7 @@ pub fn random_take(seed: u64) -> Take {
   times = tick_times(division, tracks.flat_map(events => events))
 
   header = [0, format, 0, tracks.size, division >> 8, division & 0xFF]
-  var file = chunk("MThd", header.map(byte => u8(byte))), texts = List<Text>()
+  var file = chunk("MThd", header.map(byte => u8(byte))), parts = List<Part>()
   for events in tracks {
     var bytes = List<Int>(), text = "", tick = 0
     for event in events {
@@ -108,8 +111,9 @@ pub fn random_take(seed: u64) -> Take {
 
     if rng.below(4) == 0 { file.extend(chunk("XFKM", "MTrk")) }
     file.extend(chunk("MTrk", bytes.map(byte => u8(byte))))
-    texts.push(text)
+    has_end_of_track = events.last()?.written == [0xFF, 0x2F, 0]
+    parts.push(Part { text, start: file.size - bytes.size, end: file.size, has_end_of_track })
   }
 
-  Take { file, texts }
+  Take { file, tracks: parts }
 }

@@ -1,4 +1,4 @@
-import ./daw
+import ./daw { Part }
 import ./helpers { chunk, file_with, hex, recording_of }
 import ./recording { Warning }
 import ./stream_text
@@ -100,8 +100,8 @@ fn by_time(warning: Warning, text: Str) -> Warning {
 test "a track is recorded as a text source with the same bytes at the same times" (seed: u64) {
   made = daw.random_take(seed)
   tracks = read(made.file)
-  expect tracks.size == made.texts.size
-  for at, text in made.texts {
+  expect tracks.size == made.tracks.size
+  for at, Part { text, .. } in made.tracks {
     same = recording_of(text)
     expect tracks[at].events == same.events
 
@@ -118,4 +118,25 @@ test "a file with any bytes changed is read, or refused at an offset that it has
   var file = daw.random_take(seed).file
   for (at, byte) in changes.first_items(3) { file[4 + at % (file.size - 4)] = byte }
   if refusal_of(file) is some(refused) { expect refused.offset <= file.size }
+}
+
+fn reports_of_no_end(recorded: Recording) -> Int {
+  recorded.warnings.count(warning => "{warning.damage.message}".contains("End of Track"))
+}
+
+test "a track is reported once if it lacks End of Track, as it does with any tail zeroed" (
+  seed: u64,
+) {
+  made = daw.random_take(seed)
+  for at, written in made.tracks {
+    expect reports_of_no_end(read(made.file)[at]) == if written.has_end_of_track { 0 } else { 1 }
+
+    var file = copy made.file
+    for offset in reverse written.start..written.end {
+      file[offset] = 0
+      if file == made.file { continue }
+      tracks = read(file) catch _ { continue }
+      expect reports_of_no_end(tracks[at]) == 1
+    }
+  }
 }
