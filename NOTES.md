@@ -66,6 +66,8 @@ None.
   its F7, and cuts short a message that an F7 event began.
 - A track's damage is reported at the time of the byte whose line would be reported, as in
   `take.mid#2: at 5.209 ms: …`. A run of the same damage at one time is reported once.
+- A missing End of Track is reported after its track's other damage, at the time of the last event that
+  isn't a meta event, or at 0 if there's none.
 - An offset is decimal and counts from 0. It's that of the wrong field's first byte, or of the first
   byte that's missing.
 - A header is impossible if it's under 6 bytes, or has a format above 2, no tracks, format 0 with

@@ -28,3 +28,9 @@ pub fn chunk(kind: Str, contents: [u8]) -> List<u8> {
 pub fn file_with(header: Str, tracks: [Str]) -> List<u8> {
   chunk("MThd", hex(header)) + tracks.flat_map(events => chunk("MTrk", hex(events)))
 }
+
+// The same, with End of Track added to each track.
+pub fn whole_file(header: Str, tracks: [Str]) -> List<u8> {
+  ended = tracks.map(events => "{events} 00FF2F00")
+  file_with(header, ended.map(events => events[..]))
+}

@@ -4,7 +4,7 @@ import server/scenarios {
 }
 
 import sim
-import ./helpers { file_with, hex }
+import ./helpers { file_with, hex, whole_file }
 
 const keys = "# Two notes\r\n0: 90 3C F8 64\r\n2.5: 3C 00\r\n"
 
@@ -382,9 +382,9 @@ test "each of a file's tracks is a source, with its number in its name" with sce
 
 test "tracks go at their file's place, and its tempo holds for no other file" with scenarios {
   with_tool(() => {
-    write_file("fast.txt", file_with("0001 0002 0001", ["00FF510303D090 02C001", "02C002"]))
+    write_file("fast.txt", whole_file("0001 0002 0001", ["00FF510303D090 02C001", "02C002"]))
     write_file("text.mid", "500: C0 03\n")
-    write_file("plain", file_with("0001 0001 0001", ["01C004"]))
+    write_file("plain", whole_file("0001 0001 0001", ["01C004"]))
     expect run_command("fast.txt text.mid plain --out new").exit_code == 0
     expect read_file("new") == "500: C0 01 02 03 04\n"
     expect run_command("plain fast.txt text.mid --out new --force").exit_code == 0
@@ -394,7 +394,7 @@ test "tracks go at their file's place, and its tempo holds for no other file" wi
 
 test "a track's damage is reported by track and time, and the rest is merged" with scenarios {
   with_tool(() => {
-    write_file("take.mid", file_with("0001 0002 0060", ["00C005", "01F702903C 02F0017D 03F701FE"]))
+    write_file("take.mid", whole_file("0001 0002 0060", ["00C005", "01F702903C 02F0017D 03F701FE"]))
     result = run_command("take.mid late --out new")
     expect result.exit_code == 1
     expect result.stderr == """
@@ -415,6 +415,19 @@ test "a track whose tail was zeroed is merged, and reported as damaged" with sce
     expect result.stderr
       == "midimerge: take.mid: at 500 ms: the track lacks End of Track, so it may be cut short\n"
     expect read_file("new") == "0: 90 3C 64\n500: 80 3C 40 00 00 00 00 00 00 00 00\n"
+  })
+}
+
+test "each track that lacks End of Track is reported by name, after its other damage"
+    with scenarios {
+  with_tool(() => {
+    write_file("take.mid", file_with("0001 0003 0060", ["60FF0100", "00FF2F00", "60F0017D"]))
+    expect run_command("take.mid --out new").stderr == """
+      midimerge: take.mid#1: at 0 ms: the track lacks End of Track, so it may be cut short
+      midimerge: take.mid#3: at 500 ms: added the F7 of a SysEx that never ends
+      midimerge: take.mid#3: at 500 ms: the track lacks End of Track, so it may be cut short
+
+      """
   })
 }
 

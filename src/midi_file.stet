@@ -83,13 +83,14 @@ fn tempo_changes(take events: Track) -> List<TempoChange> {
 }
 
 fn record(take events: Track, tempos: TempoMap) -> Recording {
-  var reader = recording.Reader.new()
+  var reader = recording.Reader.new(), has_end = false
   while events.next() is some(event) {
+    if event.content is :end { has_end = true }
     :midi(first, rest) = event.content else continue
     time = tempos.time_at(event.tick) else fail Refusal { offset: event.offset, reason: :too_late }
     if first is some(byte) { reader.add_timed(time, [byte]) }
     reader.add_timed(time, rest)
   }
 
-  reader.finish()
+  if has_end { reader.finish() } else { reader.finish_unended_track() }
 }

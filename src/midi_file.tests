@@ -1,35 +1,35 @@
 import ./daw { Part }
-import ./helpers { chunk, file_with, hex, recording_of }
+import ./helpers { chunk, file_with, hex, recording_of, whole_file }
 import ./recording { Warning }
 import ./stream_text
 
 fn texts(sources: [Str]) -> List<Recording> { sources.map(text => recording_of(text)) }
 
 test "each track is a recording, and a later track's tempo holds for an earlier one" {
-  file = file_with("0001 0003 0002", ["02C001 0202", "", "02FF51030003E8 01C103 00FF2F00"])
+  file = whole_file("0001 0003 0002", ["02C001 0202", "", "02FF51030003E8 01C103"])
   expect read(file) == texts(["500: C0 01\n501: 02", "", "500.5: C1 03"])
 }
 
 test "at equal ticks, the last tempo in the file wins" {
-  file = file_with("0001 0002 0001", ["00FF5103000001 01C000", "00FF5103000002 00FF5103000003"])
+  file = whole_file("0001 0002 0001", ["00FF5103000001 01C000", "00FF5103000002 00FF5103000003"])
   expect read(file) == texts(["0.003: C0 00", ""])
 }
 
 test "a header can give SMPTE timing" {
   (division, time) = each(("E802", "20.834"), ("E728", "1"), ("E301", "33.367"), ("E2FF", "0.131"))
-  expect read(file_with("0000 0001 {division}", ["00FF5103000001 01C000"]))
+  expect read(whole_file("0000 0001 {division}", ["00FF5103000001 01C000"]))
     == texts(["{time}: C0 00"])
 }
 
 test "unknown chunks, and the rest of a long header, are skipped" {
   other = chunk("XFIH", chunk("MTrk", hex("00C007")))
-  events = chunk("MTrk", hex("00C005"))
+  events = chunk("MTrk", hex("00C005 00FF2F00"))
   file = concat([file_with("0001 0002 0060 FFFF", []), other, events, other, events, other])
   expect read(file) == texts(["0: C0 05", "0: C0 05"])
 }
 
 test "a SysEx may come in pieces, and an event that omits its status ends one that lacks its F7" {
-  file = file_with("0000 0001 01F4", ["00903C64 01F0017D 01F70201F7 01F00102 01F701F8 013C00"])
+  file = whole_file("0000 0001 01F4", ["00903C64 01F0017D 01F70201F7 01F00102 01F701F8 013C00"])
   expect read(file) == texts(["0: 90 3C 64\n1: F0 7D\n2: 01 F7\n3: F0 02 F7\n4: F8\n5: 90 3C 00"])
 }
 
@@ -101,13 +101,15 @@ test "a track is recorded as a text source with the same bytes at the same times
   made = daw.random_take(seed)
   tracks = read(made.file)
   expect tracks.size == made.tracks.size
-  for at, Part { text, .. } in made.tracks {
+  for at, Part { text, has_end_of_track, .. } in made.tracks {
     same = recording_of(text)
     expect tracks[at].events == same.events
 
     var warnings = same.warnings.map(warning => by_time(warning, text))
     warnings.dedup()
-    expect tracks[at].warnings == warnings
+    var reported = copy tracks[at].warnings
+    if not has_end_of_track { expect reported.pop()?.damage == :unended_track }
+    expect reported == warnings
   }
 }
 
@@ -121,7 +123,7 @@ test "a file with any bytes changed is read, or refused at an offset that it has
 }
 
 fn reports_of_no_end(recorded: Recording) -> Int {
-  recorded.warnings.count(warning => "{warning.damage.message}".contains("End of Track"))
+  recorded.warnings.count(warning => warning.damage is :unended_track)
 }
 
 test "a track is reported once if it lacks End of Track, as it does with any tail zeroed" (

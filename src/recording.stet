@@ -93,6 +93,14 @@ pub fn Reader.finish(take self) -> Recording {
   Recording { events: take draft.events, warnings: take draft.warnings }
 }
 
+// Finishes a track that lacks End of Track, which is reported at the time of its last MIDI bytes.
+pub fn Reader.finish_unended_track(take self) -> Recording {
+  warning = Warning { place: :time(@time), damage: :unended_track }
+  var recorded = @finish()
+  recorded.warnings.push(warning)
+  recorded
+}
+
 fn Draft.add(edit self, step: Step, time: Milliseconds, place: Place, message_place: Place) {
   if step.sysex_lacks_end { @end_sysex() }
   if step.lost is some(damage) { @warn(Warning { place: message_place, damage }) }

@@ -7,7 +7,7 @@ import ./tempo_map { Tempo, Tick }
 
 // A channel event gives its status, even an omitted one, and then its data. An F0 event gives F0
 // and then its bytes, and an F7 event just its bytes.
-pub type Content = midi(first: u8?, rest: [u8]) | tempo(Tempo) | skipped
+pub type Content = midi(first: u8?, rest: [u8]) | tempo(Tempo) | end | skipped
 
 pub data TrackEvent { offset: Size, tick: Tick, content: Content }
 
@@ -72,7 +72,7 @@ fn read_meta(edit input: Cursor) -> Content {
     track.end_of_track => {
       if size != 0 { fail Refusal { offset: size_offset, reason: :bad_end } }
       if not input.is_at_end() { fail Refusal { offset, reason: :after_end } }
-      :skipped
+      :end
     }
     else => {
       _ = input.bytes(size)

@@ -10,6 +10,7 @@ fn events_of(digits: Str) -> List<Text> {
         :midi(some(first), rest) => codec.hex(concat([[first], rest])).upper_ascii()
         :midi(none, rest) => codec.hex(rest).upper_ascii()
         :tempo(tempo) => "tempo {tempo}"
+        :end => "end"
         :skipped => "skipped"
       }
     )
@@ -20,7 +21,7 @@ fn events_of(digits: Str) -> List<Text> {
 
 test events_of {
   ""                             => []
-  "00FF2F00"                     => ["0: skipped"]
+  "00FF2F00"                     => ["0: end"]
   "01903C64 8100C005 00D006"     => ["1: 903C64", "129: C005", "129: D006"]
   "00F0027D01 05F70202F7 00F000" => ["0: F07D01", "5: 02F7", "5: F0"]
   "00F703F8903C 00F700"          => ["0: F8903C", "0: "]
