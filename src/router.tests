@@ -56,6 +56,22 @@ test "a source that repeats its selection before a fine value keeps its coarse v
     == "0: B0 63 01 62 08 06 10\n1: 06 20\n2: 06 10 26 05\n"
 }
 
+test "a fine value gets back a coarse value that another source changed, whatever was selected since" {
+  other = "10: B0 63 01 62 08 06 10"
+  expect merged(["0: B0 63 01 62 08 06 40 65 7F 64 7F\n20: 63 01 62 08 26 05", other])
+    == "0: B0 63 01 62 08 06 40 65 7F 64 7F\n10: 63 01 62 08 06 10\n20: 06 40 26 05\n"
+
+  own = "0: B0 63 01 62 08 06 40\n5: 62 09 06 20\n20: 62 08 26 05\n30: 62 09 26 07"
+  expect merged([own, other]) == """
+    0: B0 63 01 62 08 06 40
+    5: 63 01 62 09 06 20
+    10: 63 01 62 08 06 10
+    20: 06 40 26 05
+    30: 63 01 62 09 26 07
+
+    """
+}
+
 test "a source's own step isn't undone by its old coarse value" {
   stream = "0: B0 63 01 62 08 06 10 60 00 26 05\n"
   expect merged([stream]) == stream
