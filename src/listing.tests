@@ -90,8 +90,9 @@ fn control_heard(delivery: Delivery) -> Text {
     else => " decrement"
   }
 
+  was_resent = delivery.added.any(heard => heard.is_value())
   if number == 38
-      and delivery.due.meant.context.coarse is not none
+      and (delivery.due.meant.context.coarse is not none or was_resent)
       and got.context.coarse is some(coarse) {
     text += ", making {coarse * 128 + value}"
   }

@@ -65,6 +65,11 @@ test "each event goes out just when it is due, and means what it would from its 
       expect got.context.coarse == meant.coarse
     }
 
+    // Only another source's System Reset can take away the coarse value that a parameter keeps.
+    if got.controller() == 38 and meant.kept is not none {
+      expect got.context.kept == meant.kept or (habits.obeys_resets and got.context.kept is none)
+    }
+
     if got.is_program() { expect got.context.bank == meant.bank }
 
     // What is sent again is the source's own, and goes to its channel along with the event.
@@ -72,7 +77,8 @@ test "each event goes out just when it is due, and means what it would from its 
       if resent.is_selection() { continue }
       expect (resent.time, resent.bytes[0] % 16) == (got.time, got.bytes[0] % 16)
       if resent.is_value() {
-        expect resent.context.parameter == meant.parameter and resent.bytes[2] == meant.coarse
+        expect resent.context.parameter == meant.parameter
+          and resent.bytes[2] == (meant.coarse else meant.kept)
       }
     }
   }
@@ -184,9 +190,13 @@ test "a coarse value or a bank is sent again only if some receiver lacks it, and
         or reset_hearings[delivery.due.source].any(each => lacked_bank(each[at], first))
     } else {
       expect delivery.added.size == first + 1
-      expect hearings.any(
-        each => each[at].added[first].context.coarse != each[at].due.meant.context.coarse
-      )
+      meant = delivery.due.meant.context
+      if meant.coarse is not none {
+        expect hearings.any(each => each[at].added[first].context.coarse != meant.coarse)
+      } else {
+        // The first receiver ignores resets, so only a value can have changed what it keeps.
+        expect delivery.added[first].context.kept != meant.kept
+      }
     }
   }
 }

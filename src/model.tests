@@ -20,10 +20,12 @@ pub fn Habits.all() -> List<Habits> {
 
 pub data Parameter { is_nrpn: Bool = false, msb: Int = 127, lsb: Int = 127 }
 
-// What a channel holds that gives a message its meaning. A fine value would complete `coarse`.
+// What a channel holds that gives a message its meaning. A fine value would complete `coarse`, or
+// else `kept`, on a receiver that keeps each parameter's last coarse value until it's stepped.
 pub data Context {
   parameter: Parameter = Parameter {},
   coarse: Int? = none,
+  kept: Int? = none,
   bank: (Int, Int) = (0, 0),
 }
 
@@ -49,9 +51,12 @@ type Channel {
   context: Context = Context {},
   rpn: Parameter = Parameter {},
   nrpn: Parameter = Parameter { is_nrpn: true },
+  kept: Map<Parameter, Int> = Map(),
 }
 
-fn Channel.deselect(edit self) { self = Channel { context: Context { bank: @context.bank } } }
+fn Channel.deselect(edit self) {
+  self = Channel { context: Context { bank: @context.bank }, kept: @kept }
+}
 
 fn Channel.control(edit self, habits: Habits, number: Int, value: Int) {
   match number {
@@ -68,6 +73,10 @@ fn Channel.control(edit self, habits: Habits, number: Int, value: Int) {
     121 => if habits.obeys_resets { @deselect() }
     else => {}
   }
+
+  if number == 6 and @context.parameter != Parameter {} { @kept[@context.parameter] = value }
+  if number is 96 | 97 { _ = @kept.swap_remove(@context.parameter) }
+  @context.kept = @kept.get(@context.parameter)
 }
 
 type Receiver {

@@ -63,11 +63,21 @@ fn random_message(edit rng: Rng, style: Style) -> List<Int> {
   }
 }
 
+// Half of the values come with a whole selection of one of two parameters, and some of those with a
+// deselection, so that the sources keep coming back to each other's parameters.
+fn random_phrase(edit rng: Rng, style: Style) -> List<List<Int>> {
+  message = random_message(edit rng, style)
+  if message is not [0xB0..=0xBF, 6 | 38 | 96 | 97, _] or rng.below(2) == 0 { return [message] }
+  status = message[0]
+  change: List<List<Int>> = [[status, 99, 1], [status, 98, rng.below(2)], message]
+  if rng.below(2) == 0 { change } else { change + [[status, 101, 127], [status, 100, 127]] }
+}
+
 // Makes a stream with omitted statuses, and with pauses and real-time bytes between any two bytes.
 fn play(edit rng: Rng, style: Style) -> Text {
   var text = "", time = 0, running = 0
-  for _ in 0..80 {
-    message = random_message(edit rng, style)
+  phrases = List.filled_by(80, _ => random_phrase(edit rng, style))
+  for message in phrases.flat_map(phrase => phrase) {
     omitted = if message[0] == running and rng.below(4) > 0 { 1 } else { 0 }
     running = if message[0] < 0xF0 { message[0] } else { 0 }
     for at, byte in message[omitted..] {
