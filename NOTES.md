@@ -37,8 +37,10 @@ None.
   after a System Reset or another source's SysEx, unless it was 0 already, but not for its own SysEx.
 - Some receivers clear a bank's LSB at each MSB. So a bank is sent again if either kind of receiver
   needs it, and its LSB goes first if that isn't 0 and its source gave the MSB last.
-- A coarse value isn't sent again once its source has selected another parameter, deselected,
-  incremented or decremented since. It outlasts a repeat of the same selection.
+- Until its source selects another parameter or deselects, a coarse value is sent again if any receiver
+  could have lost it. After that, it's only if the merged stream has since stepped that parameter or
+  left it with a different coarse value, and not for another source's reset, SysEx or fine value. One that
+  was given with no parameter selected isn't sent again then.
 - A System Reset waits for another source's SysEx, as a message does. A source's real-time bytes wait
   behind its own waiting System Reset, Song Position or Song Select.
 - A message's place among real-time bytes is that of its last byte, and a selection's is that of the

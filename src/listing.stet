@@ -1,7 +1,7 @@
 // The readable list of what the merged stream does, with a row for each note and change.
 import ./merger { Turn }
 import ./midi { Control, Data, Event, Message, RealTime }
-import ./parameters { Parameter, Selection }
+import ./parameters { Parameter }
 import ./stream_text { Milliseconds, time_text }
 
 // Only one SysEx goes out at a time, so one start and one size are enough.
@@ -24,7 +24,7 @@ pub fn Listing.new(names: [Text]) -> Listing {
 
 pub fn Listing.add(edit self, turn: Turn) {
   description = match turn.arrival.event {
-    :message(message) => describe_message(message, turn.selection)
+    :message(message) => describe_message(message, turn)
     :real_time(byte) => describe_real_time(byte)
     :sysex_start => {
       @sysex_start = turn.time
@@ -86,7 +86,7 @@ table describe_real_time(byte: RealTime) -> Text? {
   else => none
 }
 
-fn describe_message(message: Message, selection: Selection?) -> Text? {
+fn describe_message(message: Message, turn: Turn) -> Text? {
   first = message.first
   second = message.second
   match message.status {
@@ -94,10 +94,7 @@ fn describe_message(message: Message, selection: Selection?) -> Text? {
     0x90..=0x9F if second == 0 => "note off {key_text(first)}"
     0x90..=0x9F => "note on {key_text(first)}, velocity {second}"
     0xA0..=0xAF => "key pressure {key_text(first)} = {second}"
-    0xB0..=0xBF => describe_control(
-      Control { number: first, value: second },
-      selection else panic("a control change's turn has a selection"),
-    )
+    0xB0..=0xBF => describe_control(Control { number: first, value: second }, turn)
     0xC0..=0xCF => "program {first}"
     0xD0..=0xDF => "channel pressure {first}"
     0xE0..=0xEF => "pitch bend {fourteen_bits(second, first) - 8192}"
@@ -109,7 +106,8 @@ fn describe_message(message: Message, selection: Selection?) -> Text? {
 }
 
 // A selection has no row of its own, since each value's row names its parameter.
-fn describe_control(control: Control, selection: Selection) -> Text? {
+fn describe_control(control: Control, turn: Turn) -> Text? {
+  selection = turn.selection else panic("a control change's turn has a selection")
   plain = "controller {control.number} = {control.value}"
   match parameters.role(control.number) {
     :select_msb(_) | :select_lsb(_) => none
@@ -119,7 +117,7 @@ fn describe_control(control: Control, selection: Selection) -> Text? {
       "{plain}, with no parameter selected"
     :change(change) => parameter_text(selection.parameter()) + match change {
       :coarse => " coarse {control.value}"
-      :fine => if selection.coarse is some(coarse) {
+      :fine => if (selection.coarse else resent_coarse(turn)) is some(coarse) {
         " fine {control.value}, making {fourteen_bits(coarse, control.value)}"
       } else {
         " fine {control.value}"
@@ -128,6 +126,11 @@ fn describe_control(control: Control, selection: Selection) -> Text? {
       :decrement => " decrement"
     }
   }
+}
+
+fn resent_coarse(turn: Turn) -> Data? {
+  [.., :message(added), _] = turn.events else return none
+  if parameters.role(added.first) is :change(:coarse) { added.second } else { none }
 }
 
 const rpn_names: List<Text> = [

@@ -46,6 +46,13 @@ test "each row names its source and channel, and says what the merger did" {
     """
 }
 
+test "a coarse value that is sent again after a deselection is listed as any other is" {
+  expect listed([
+    "0: B0 63 01 62 08 06 40 65 7F 64 7F\n20: 63 01 62 08 26 05",
+    "10: B0 63 01 62 08 06 10",
+  ]).ends_with("  20.000  keyboard   1  NRPN 1/8 fine 5, making 8197  [coarse value resent]\n")
+}
+
 test "a moved row has its new channel, and the parameter that was selected on its old one" {
   expect listed(["0: B0 63 01 62 08 06 10 B9 06 20 00 01\n1: B0 26 05 C0 03 99 24 7F F6"], onto: 2)
     == """

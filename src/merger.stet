@@ -74,7 +74,7 @@ pub fn Merger.next(edit self) -> Turn? {
           turn.events,
           receiver.real(habits, channel, turn.arrival.source, (old self).stream()),
           receiver.meant(
-            habits.clears_lsb,
+            habits.view(),
             router.came_on(turn.arrival.event),
             events_in(sent[turn.arrival.source]),
           ),

@@ -3,7 +3,9 @@
 // A source's selection isn't passed on as it arrives. It's remembered, and sent whole just ahead of
 // a value that needs it. So halves of two selections never mix, and a repeated one costs nothing.
 import ./midi { Control, Data }
-import ./receiver { Receiver, Target, hear_all, hear_as_meant, is_selection, is_value, target }
+import ./receiver {
+  Receiver, Target, deselected, hear_all, hear_as_meant, is_selection, is_value, target,
+}
 
 pub type Kind = rpn | nrpn
 pub data Number { msb: Data = 127, lsb: Data = 127 }
@@ -37,12 +39,6 @@ pub type Selection {
   pub readonly coarse: Data? = none,
 }
 
-pub fn Selection.new() -> Selection {
-  claim alone(result) == Receiver { obeys_reset: true }
-
-  Selection {}
-}
-
 pub fn Selection.parameter(self) -> Parameter {
   Parameter { kind: @kind, number: if @kind is :rpn { @rpn } else { @nrpn } }
 }
@@ -74,11 +70,64 @@ fn coarse_after(coarse: Data?, change: Change, value: Data) -> Data? {
   }
 }
 
+// Each parameter's last coarse value, unless it has been stepped since.
+type Kept { coarse: Map<Parameter, Data> = Map() }
+  claim not @coarse.has(no_parameter)
+
+fn Kept.of(self, parameter: Parameter) -> Data? {
+  claim @of_target(parameter.target()) == widened(result)
+
+  @coarse.get(parameter)
+}
+
+fn Kept.follow(edit self, parameter: Parameter, control: Control) {
+  claim every watched: Target {
+    is_reached = watched == parameter.target() and watched != Target {}
+    @of_target(watched) == match control.number {
+      6 if is_reached => some(Int(control.value))
+      96 | 97 if is_reached => none
+      else => (old self).of_target(watched)
+    }
+  }
+
+  if parameter == no_parameter { return }
+  match role(control.number) {
+    :change(:coarse) => @coarse[parameter] = control.value
+    :change(:increment | :decrement) => _ = @coarse.swap_remove(parameter)
+    else => {}
+  }
+}
+
+// What one source has selected and set.
+pub type Input { pub readonly selection: Selection = Selection {}, kept: Kept = Kept {} }
+  claim if @selection.coarse is not none and @selection.parameter() != no_parameter {
+    @kept.of(@selection.parameter()) == @selection.coarse
+  }
+
+pub fn Input.new() -> Input {
+  claim every watched: Target {
+    alone(result, watched) == Receiver { obeys_reset: true, watched }
+  }
+
+  Input {}
+}
+
+fn Input.follow(edit self, control: Control) {
+  claim every watched: Target {
+    alone(self, watched) == hear_as_meant(alone(old self, watched), control)
+  }
+
+  @selection.follow(control)
+  @kept.follow(@selection.parameter(), control)
+}
+
 // What the merged stream's receiver is known to hold. A field is none if that isn't known.
-pub type Output { parameter: Parameter? = no_parameter, coarse: Data? = none }
+pub type Output { parameter: Parameter? = no_parameter, coarse: Data? = none, kept: Kept = Kept {} }
 
 pub fn Output.new() -> Output {
-  claim every obeys_reset: Bool { is_true_of(result, Receiver { obeys_reset }) }
+  claim every obeys_reset: Bool {
+    every watched: Target { is_true_of(result, Receiver { obeys_reset, watched }) }
+  }
 
   Output {}
 }
@@ -87,7 +136,7 @@ pub fn Output.new() -> Output {
 pub fn Output.doubt(edit self) {
   claim every real: Receiver {
     if is_true_of(old self, real) {
-      is_true_of(self, real) and is_true_of(self, Receiver { obeys_reset: real.obeys_reset })
+      is_true_of(self, real) and is_true_of(self, deselected(real))
     }
   }
 
@@ -95,10 +144,16 @@ pub fn Output.doubt(edit self) {
   @coarse = none
 }
 
-// Returns what to send for a control change from the source whose selection is `own`.
-pub fn Output.forward(edit self, edit own: Selection, control: Control) -> List<Control> {
+// Returns what to send for a control change from the source whose input is `own`.
+pub fn Output.forward(edit self, edit own: Input, control: Control) -> List<Control> {
+  spec chosen = selected(old own.selection)
+  spec kept = alone(old own, target(chosen)).kept
+
   // `own` follows a receiver that hears only this source, and `self` stays true of the real one.
-  claim alone(own) == hear_as_meant(alone(old own), control)
+  claim every watched: Target {
+    alone(own, watched) == hear_as_meant(alone(old own, watched), control)
+  }
+
   claim every real: Receiver {
     if is_true_of(old self, real) { is_true_of(self, hear_all(real, result)) }
   }
@@ -118,48 +173,57 @@ pub fn Output.forward(edit self, edit own: Selection, control: Control) -> List<
   claim every real: Receiver {
     if is_true_of(old self, real) {
       every at, sent in result {
-        if is_value(sent) {
-          target(hear_all(real, result[..at])) == target(alone(old own))
-        }
+        if is_value(sent) { target(hear_all(real, result[..at])) == target(chosen) }
       }
     }
   }
 
   // A fine value completes this source's coarse value.
   claim every real: Receiver {
-    if is_true_of(old self, real) and control.number == 38 and alone(old own).coarse is not none {
-      hear_all(real, result).coarse == alone(old own).coarse
+    if is_true_of(old self, real) and control.number == 38 and chosen.coarse is not none {
+      hear_all(real, result).coarse == chosen.coarse
+    }
+  }
+
+  // Its parameter also has this source's last coarse value, whatever was selected since.
+  claim every real: Receiver {
+    if is_true_of(old self, real) and control.number == 38 and real.watched == target(chosen) {
+      kept is none or hear_all(real, result).kept == kept
     }
   }
 
   // No value is made up or doubled, apart from that coarse one.
   claim every at, sent in result {
     if is_value(sent) and (at < result.size - 1 or sent != control) {
-      control.number == 38 and sent.number == 6 and (old own).coarse == sent.value
+      control.number == 38 and sent.number == 6 and (chosen.coarse else kept) == Int(sent.value)
     }
   }
 
   // A selection that is known to be in force isn't sent again.
-  claim if old @parameter == own.parameter() {
+  claim if old @parameter == own.selection.parameter() {
     every sent in result { not is_selection(sent) }
   }
 
   own.follow(control)
+  parameter = own.selection.parameter()
   var sent = List<Control>()
   match role(control.number) {
     :select_msb(_) | :select_lsb(_) => {
       // No value follows a deselection, so it can't wait for one.
-      if own.parameter() == no_parameter { @select(no_parameter, edit sent) }
+      if parameter == no_parameter { @select(no_parameter, edit sent) }
       return sent
     }
     :change(change) => {
-      @select(own.parameter(), edit sent)
-      if change is :fine and own.coarse is some(value) and @coarse != value {
-        sent.push(Control { number: 6, value })
+      @select(parameter, edit sent)
+      if change is :fine and @lost_coarse(own) is some(value) {
+        resent = Control { number: 6, value }
+        sent.push(resent)
         @coarse = value
+        @kept.follow(parameter, resent)
       }
 
       @coarse = coarse_after(@coarse, change, control.value)
+      @kept.follow(parameter, control)
     }
     :reset => @doubt()
     :unrelated => {}
@@ -167,6 +231,23 @@ pub fn Output.forward(edit self, edit own: Selection, control: Control) -> List<
 
   sent.push(control)
   sent
+}
+
+// The source's coarse value, if its fine value needs that sent again. Once the source has changed
+// its selection, that's only so if another has changed the parameter.
+fn Output.lost_coarse(self, own: Input) -> Data? {
+  spec chosen = selected(own.selection)
+  spec kept = own.kept.of_target(target(chosen))
+  claim if result is some(value) {
+    (chosen.coarse else kept) == Int(value) and (kept else chosen.coarse) == Int(value)
+  } else {
+    (chosen.coarse is none or chosen.coarse == widened(@coarse))
+      and (kept is none or kept == @kept.of_target(target(chosen)))
+  }
+
+  parameter = own.selection.parameter()
+  if own.kept.of(parameter) is some(value) and @kept.of(parameter) != value { return value }
+  if own.selection.coarse == @coarse { none } else { own.selection.coarse }
 }
 
 // Both halves are sent even if one is unchanged, since some receivers need the pair.
@@ -182,11 +263,17 @@ fn Output.select(edit self, parameter: Parameter, edit sent: List<Control>) {
     value: parameter.number.lsb,
   })
 
-  self = Output { parameter }
+  @parameter = parameter
+  @coarse = none
 }
 
 // The receiver that this source would have, if it had one to itself.
-pub spec fn alone(own: Selection) -> Receiver {
+pub spec fn alone(own: Input, watched: Target) -> Receiver {
+  Receiver { ..selected(own.selection), watched, kept: own.kept.of_target(watched) }
+}
+
+// The same, with no parameter watched.
+pub spec fn selected(own: Selection) -> Receiver {
   Receiver {
     obeys_reset: true,
     is_nrpn: own.kind is :nrpn,
@@ -194,17 +281,35 @@ pub spec fn alone(own: Selection) -> Receiver {
     rpn_lsb: own.rpn.lsb,
     nrpn_msb: own.nrpn.msb,
     nrpn_lsb: own.nrpn.lsb,
-    coarse: if own.coarse is some(value) { Int(value) } else { none },
+    coarse: widened(own.coarse),
   }
 }
 
 pub spec fn is_true_of(output: Output, real: Receiver) -> Bool {
   has_parameter = if output.parameter is some(known) {
-    target(real)
-      == Target { is_nrpn: known.kind is :nrpn, msb: known.number.msb, lsb: known.number.lsb }
+    target(real) == known.target()
   } else {
     true
   }
 
-  has_parameter and (if output.coarse is some(value) { real.coarse == Int(value) } else { true })
+  has_parameter
+    and real.kept == output.kept.of_target(real.watched)
+    and (if output.coarse is some(value) { real.coarse == Int(value) } else { true })
+}
+
+spec fn Kept.of_target(self, watched: Target) -> Int? {
+  opaque
+
+  claim if watched == Target {} { result is none }
+
+  number = Number { msb: try Data.of(watched.msb), lsb: try Data.of(watched.lsb) }
+  Int(try @coarse.get(Parameter { kind: if watched.is_nrpn { :nrpn } else { :rpn }, number }))
+}
+
+spec fn Parameter.target(self) -> Target {
+  Target { is_nrpn: @kind is :nrpn, msb: @number.msb, lsb: @number.lsb }
+}
+
+spec fn widened(coarse: Data?) -> Int? {
+  if coarse is some(value) { Int(value) } else { none }
 }

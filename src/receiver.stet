@@ -4,6 +4,9 @@ import ./midi { Control, Event }
 
 // `coarse` is the data entry MSB that an LSB would complete. MIDI recommends that Reset All
 // Controllers deselects the parameter, but not every receiver does that.
+//
+// A receiver may also keep a coarse value for each parameter. `kept` is the last that reached the
+// parameter `watched`, unless that was stepped since. Claims hold whichever parameter is watched.
 pub spec data Receiver {
   obeys_reset: Bool,
   is_nrpn: Bool = false,
@@ -12,9 +15,12 @@ pub spec data Receiver {
   nrpn_msb: Int = 127,
   nrpn_lsb: Int = 127,
   coarse: Int? = none,
+  watched: Target = Target {},
+  kept: Int? = none,
 }
 
-pub spec data Target { is_nrpn: Bool, msb: Int, lsb: Int }
+// The default is RPN null, which is no parameter.
+pub spec data Target { is_nrpn: Bool = false, msb: Int = 127, lsb: Int = 127 }
 
 // The parameter that a value would reach.
 pub spec fn target(receiver: Receiver) -> Target {
@@ -28,16 +34,23 @@ pub spec fn target(receiver: Receiver) -> Target {
 pub spec fn is_value(control: Control) -> Bool { control.number is 6 | 38 | 96 | 97 }
 pub spec fn is_selection(control: Control) -> Bool { 98 <= control.number <= 101 }
 
+pub spec fn deselected(before: Receiver) -> Receiver {
+  Receiver { obeys_reset: before.obeys_reset, watched: before.watched, kept: before.kept }
+}
+
 pub spec fn hear(before: Receiver, control: Control) -> Receiver {
   value = Int(control.value)
+  is_watched = target(before) == before.watched and before.watched != Target {}
   match control.number {
+    6 if is_watched => Receiver { ..before, coarse: value, kept: value }
     6 => Receiver { ..before, coarse: value }
+    96 | 97 if is_watched => Receiver { ..before, coarse: none, kept: none }
     96 | 97 => Receiver { ..before, coarse: none }
     98 => Receiver { ..before, is_nrpn: true, nrpn_lsb: value, coarse: none }
     99 => Receiver { ..before, is_nrpn: true, nrpn_msb: value, coarse: none }
     100 => Receiver { ..before, is_nrpn: false, rpn_lsb: value, coarse: none }
     101 => Receiver { ..before, is_nrpn: false, rpn_msb: value, coarse: none }
-    121 if before.obeys_reset => Receiver { obeys_reset: true }
+    121 if before.obeys_reset => deselected(before)
     else => before
   }
 }
@@ -71,6 +84,8 @@ pub spec fn hear_bank(before: BankSelect, control: Control) -> BankSelect {
 }
 
 pub spec fn hear_banks(before: BankSelect, controls: [Control]) -> BankSelect {
+  claim result == before or any each in controls { is_bank_select(each) }
+
   last = controls.last() else return before
   hear_bank(hear_banks(before, controls[..controls.size - 1]), last)
 }
@@ -82,14 +97,24 @@ pub spec data Habits {
   clears_lsb: Bool,
   heeds: List<Bool>,
   bank_resets: List<Int> = [],
+  watched: Target,
 }
+
+// As much of a receiver's habits as it takes to say what a source means.
+pub spec data View { clears_lsb: Bool = false, watched: Target = Target {} }
+
+pub spec fn Habits.view(self) -> View { View { clears_lsb: @clears_lsb, watched: @watched } }
 
 // One channel of a receiver that hears whole streams, with the resets that it has yet to heed.
 pub spec data State { parameters: Receiver, bank: BankSelect, heeds: List<Bool> = [] }
 
+pub spec fn State.view(self) -> View {
+  View { clears_lsb: @bank.clears_lsb, watched: @parameters.watched }
+}
+
 pub spec fn power_up(habits: Habits) -> State {
   State {
-    parameters: Receiver { obeys_reset: habits.obeys_reset },
+    parameters: Receiver { obeys_reset: habits.obeys_reset, watched: habits.watched },
     bank: BankSelect { clears_lsb: habits.clears_lsb },
     heeds: habits.heeds,
   }
@@ -120,7 +145,7 @@ pub spec fn hear_event(before: State, channel: Int, event: Event) -> State {
   heeds = before.heeds[1..]
   if not before.heeds[0] { return State { ..before, heeds } }
   State {
-    parameters: Receiver { obeys_reset: before.parameters.obeys_reset },
+    parameters: deselected(before.parameters),
     bank: if event is :sysex_end {
       before.bank
     } else {
@@ -131,7 +156,7 @@ pub spec fn hear_event(before: State, channel: Int, event: Event) -> State {
 }
 
 pub spec fn hear_events(before: State, channel: Int, events: [Event]) -> State {
-  claim result.bank.clears_lsb == before.bank.clears_lsb
+  claim result.view() == before.view()
 
   last = events.last() else return before
   hear_event(hear_events(before, channel, events[..events.size - 1]), channel, last)
@@ -146,7 +171,7 @@ pub spec data Sent { source: Int, events: List<Event> }
 
 // What a channel holds after the merged stream, if no SysEx of `player`'s own has reset the bank.
 pub spec fn real(habits: Habits, channel: Int, player: Int, stream: [Sent]) -> State {
-  claim result.bank.clears_lsb == habits.clears_lsb
+  claim result.view() == habits.view()
 
   last = stream.last() else return power_up(habits)
   turn = stream.size - 1
@@ -157,14 +182,14 @@ pub spec fn real(habits: Habits, channel: Int, player: Int, stream: [Sent]) -> S
 
 // What a source means a channel to hold: it has the receiver to itself, its resets are obeyed, and
 // its SysExes change nothing.
-pub spec fn meant(clears_lsb: Bool, channel: Int, played: [Event]) -> State {
-  last = played.last() else return at_rest(clears_lsb)
-  hear_meant(meant(clears_lsb, channel, played[..played.size - 1]), channel, last)
+pub spec fn meant(view: View, channel: Int, played: [Event]) -> State {
+  last = played.last() else return at_rest(view)
+  hear_meant(meant(view, channel, played[..played.size - 1]), channel, last)
 }
 
 pub spec fn hear_meant(before: State, channel: Int, event: Event) -> State {
   if event is :real_time(0xFF) {
-    at_rest(before.bank.clears_lsb)
+    at_rest(before.view())
   } else if control_on(channel, event) is some(control) {
     State {
       parameters: hear_as_meant(before.parameters, control),
@@ -175,6 +200,11 @@ pub spec fn hear_meant(before: State, channel: Int, event: Event) -> State {
   }
 }
 
-pub spec fn at_rest(clears_lsb: Bool) -> State {
-  power_up(Habits { obeys_reset: true, clears_lsb, heeds: [] })
+pub spec fn at_rest(view: View) -> State {
+  power_up(Habits {
+    obeys_reset: true,
+    clears_lsb: view.clears_lsb,
+    heeds: [],
+    watched: view.watched,
+  })
 }

@@ -2,23 +2,28 @@
 //
 // A source's selections are kept by the channel that they came on, and the merged stream's by the
 // channel that they went out on. So channels that are moved onto one take turns, as sources do.
+part proofs/router
+
 import ./banks { Bank }
 import ./midi { Channel, Control, Event, Message }
 import ./parameters { Selection }
 import ./receiver {
-  Habits, Sent, State, control_on, hear_events, hear_meant, is_bank_select, is_program_on,
+  Habits, Sent, State, View, control_on, hear_events, hear_meant, is_bank_select, is_program_on,
   is_selection, is_value, meant, real, target, with_bank_reset,
 }
 
-type SourceChannel { selection: Selection = Selection.new(), bank: Bank = Bank.new() }
+type SourceChannel {
+  parameters: parameters.Input = parameters.Input.new(),
+  bank: Bank = Bank.new(),
+}
 
 type Source {
   channels: [SourceChannel; 16] = [SourceChannel {}; 16],
   played: ProofOnly<List<Event>> = proof_only([]),
 }
   claim every channel in 0..16 {
-    every clears_lsb: Bool {
-      @channels[channel].alone(clears_lsb) == meant(clears_lsb, channel, @played)
+    every view: View {
+      @channels[channel].alone(view) == meant(view, channel, @played)
     }
   }
 
@@ -71,7 +76,7 @@ pub fn Router.route(edit self, source: Size, event: Event) -> List<Event> {
         moved(event, @onto),
         result,
         real(habits, channel, source, old @stream),
-        meant(habits.clears_lsb, came_on(event), (old self).played(source)),
+        meant(habits.view(), came_on(event), (old self).played(source)),
       )
     }
   }
@@ -94,13 +99,13 @@ pub fn Router.selection_for(self, source: Size, event: Event) -> Selection? {
   claim every channel in 0..16 {
     if control_on(channel, event) is not none {
       result is some(selection)
-        and parameters.alone(selection) == meant(false, channel, @played(source)).parameters
+        and parameters.selected(selection) == meant(View {}, channel, @played(source)).parameters
     }
   }
 
   :message(message) = event else return none
   if message.control() is none { return none }
-  @sources[source].channels[message.channel()].selection
+  @sources[source].channels[message.channel()].parameters.selection
 }
 
 fn forward(
@@ -112,9 +117,8 @@ fn forward(
 ) -> List<Event> {
   claim passes_on(moved(event, onto), result)
   claim every channel in 0..16 {
-    every clears_lsb: Bool {
-      own[channel].alone(clears_lsb)
-        == hear_meant((old own)[channel].alone(clears_lsb), channel, event)
+    every view: View {
+      own[channel].alone(view) == hear_meant((old own)[channel].alone(view), channel, event)
     }
   }
 
@@ -140,7 +144,7 @@ fn forward(
           moved(event, onto),
           result,
           before,
-          (old own)[came_on(event)].alone(before.bank.clears_lsb),
+          (old own)[came_on(event)].alone(before.view()),
         )
       }
     }
@@ -179,8 +183,8 @@ fn OutputChannel.forward(
   require midi.can_run(message.status)
   spec on = Int(message.status) % 16
   claim passes_on(:message(message), result)
-  claim every clears_lsb: Bool {
-    own.alone(clears_lsb) == hear_meant((old own).alone(clears_lsb), on, :message(message))
+  claim every view: View {
+    own.alone(view) == hear_meant((old own).alone(view), on, :message(message))
   }
 
   claim every before: State {
@@ -193,7 +197,7 @@ fn OutputChannel.forward(
 
   claim every before: State {
     if (old self).is_true_of(source, before) {
-      keeps_meaning(on, :message(message), result, before, (old own).alone(before.bank.clears_lsb))
+      keeps_meaning(on, :message(message), result, before, (old own).alone(before.view()))
     }
   }
 
@@ -210,10 +214,29 @@ fn OutputChannel.forward(
 
   control = message.control() else return [Event.message(message)]
   @banks.follow(edit own.bank, control)
-  events_on(channel, @parameters.forward(edit own.selection, control))
+  events_on(channel, @parameters.forward(edit own.parameters, control))
 }
 
 fn events_on(channel: Channel, controls: [Control]) -> List<Event> {
+  claim are_controls(channel, result, controls)
+  claim every before: State { is_heard_as(before, channel, result, controls) } by {
+    hears_controls(before, channel, result, controls)
+  }
+
+  claim every before: State {
+    every at in 0..result.size { is_heard_as(before, channel, result[..at], controls[..at]) }
+  } by {
+    hears_controls(before, channel, result[..at], controls[..at])
+  }
+
+  claim every before: State {
+    every other in 0..16 {
+      other == channel or hear_events(before, other, result) == before
+    }
+  } by {
+    spares_channel(before, channel, other, result)
+  }
+
   controls.map(control => Event.message(control.on(channel)))
 }
 
@@ -262,17 +285,20 @@ pub spec fn keeps_meaning(
   own: State,
 ) -> Bool {
   after = hear_events(before, channel, sent)
+  is_watched = target(own.parameters) == own.parameters.watched
+  own_coarse = own.parameters.coarse else own.parameters.kept
   reaches_parameter = every at, each in sent {
     if control_on(channel, each) is some(control) and is_value(control) {
       target(hear_events(before, channel, sent[..at]).parameters) == target(own.parameters)
-        and (at == sent.size - 1 or own.parameters.coarse == Int(control.value))
+        and (at == sent.size - 1 or not is_watched or own_coarse == Int(control.value))
     }
   }
 
-  completes_coarse = if control_on(channel, event) is some(given)
-      and given.number == 38
-      and own.parameters.coarse is not none {
-    after.parameters.coarse == own.parameters.coarse
+  completes_coarse = if control_on(channel, event) is some(given) and given.number == 38 {
+    (own.parameters.coarse is none or after.parameters.coarse == own.parameters.coarse)
+      and (not is_watched
+        or own.parameters.kept is none
+        or after.parameters.kept == own.parameters.kept)
   } else {
     true
   }
@@ -282,8 +308,11 @@ pub spec fn keeps_meaning(
     and (not is_program_on(channel, event) or after.bank == own.bank)
 }
 
-spec fn SourceChannel.alone(self, clears_lsb: Bool) -> State {
-  State { parameters: parameters.alone(@selection), bank: banks.alone(@bank, clears_lsb) }
+spec fn SourceChannel.alone(self, view: View) -> State {
+  State {
+    parameters: parameters.alone(@parameters, view.watched),
+    bank: banks.alone(@bank, view.clears_lsb),
+  }
 }
 
 spec fn OutputChannel.is_true_of(self, player: Size, state: State) -> Bool {

@@ -72,6 +72,34 @@ test "a fine value gets back a coarse value that another source changed, whateve
     """
 }
 
+// Whether a source's coarse value is sent again, after it and then another have sent these bytes.
+fn is_coarse_resent(own: Str, other: Str, onto: Channel? = none) -> Bool {
+  merged(["0: B0 63 01 62 08 06 40 {own}\n2: B0 63 01 62 08 26 05 26 06", "1: {other}"], onto)
+    .ends_with(" 06 40 26 05 26 06\n")
+}
+
+test "a deselected coarse value is sent again just if another source has changed or stepped it" {
+  away = each("65 7F 64 7F", "62 09", "62 09 60 00", "79 00")
+  expect is_coarse_resent(away, "B0 63 01 62 08 {each("06 10", "60 00", "61 00", "06 10 FF")}")
+  for other in ["", "B0 63 01 62 08 06 40 26 01", "B0 63 01 62 09 06 10", "FF", "F0 F7"] {
+    expect not is_coarse_resent(away, other)
+  }
+}
+
+test "a source's own System Reset or step ends the sending again of its coarse value" {
+  expect not is_coarse_resent(each("FF", "60 00", "62 09 62 08 61 00"), "B0 63 01 62 08 06 10")
+}
+
+test "another channel's change or step loses a coarse value only if both are moved onto one" {
+  own = "65 7F 64 7F B9 63 01 62 08 {each("06 10", "60 00")}"
+  expect is_coarse_resent(own, "", onto: 2)
+  expect not is_coarse_resent(own, "")
+}
+
+test "a coarse value with no parameter isn't kept past a selection" {
+  expect merged(["0: B0 06 10 63 01 65 7F\n2: 26 05", "1: B0 06 70"]).ends_with("\n2: 26 05\n")
+}
+
 test "a source's own step isn't undone by its old coarse value" {
   stream = "0: B0 63 01 62 08 06 10 60 00 26 05\n"
   expect merged([stream]) == stream
