@@ -380,6 +380,27 @@ test "each of a file's tracks is a source, with its number in its name" with sce
   })
 }
 
+const setup_track = "00B00005 002001 006500 006400"
+const playing_track = "60C007 00B0060C"
+
+test "a setup track's bank and selection hold for its file's other tracks" with scenarios {
+  with_tool(() => {
+    write_file("take.mid", whole_file("0001 0002 0060", [setup_track, playing_track]))
+    result = run_command("take.mid --out new")
+    expect read_file("new") == "0: B0 00 05 20 01\n500: C0 07 B0 65 00 64 00 06 0C\n"
+    expect result == CommandResult {
+      stdout: """
+           time (ms)  source      ch  event
+               0.000  take.mid#1   1  controller 0 = 5
+               0.000  take.mid#1   1  controller 32 = 1
+             500.000  take.mid#2   1  program 7
+             500.000  take.mid#2   1  RPN 0/0 (pitch bend range) coarse 12  [selection sent]
+
+        """,
+    }
+  })
+}
+
 test "tracks go at their file's place, and its tempo holds for no other file" with scenarios {
   with_tool(() => {
     write_file("fast.txt", whole_file("0001 0002 0001", ["00FF510303D090 02C001", "02C002"]))
