@@ -117,3 +117,22 @@ pub fn random_take(seed: u64) -> Take {
 
   Take { file, tracks: parts }
 }
+
+// A file with a track for each of these text sources, whose times are whole milliseconds.
+pub fn file_of(texts: [Text]) -> List<u8> {
+  var file = chunk("MThd", [0, 1, 0, u8(texts.size), 0x01, 0xF4]), rng = random.new(0)
+  for text in texts {
+    var bytes = List<Int>(), tick = 0
+    for line in text.lines() {
+      (digits, some(words)) = line.cut(':') else panic("a line has no colon")
+      time = digits.to_int() else panic("a time isn't a number")
+      given = words.words().map(word => word.parse_digits(16) else panic("bad byte"))
+      bytes.extend(number(edit rng, time - tick) + [0xF7, given.size] + given)
+      tick = time
+    }
+
+    file.extend(chunk("MTrk", (bytes + [0, 0xFF, 0x2F, 0]).map(byte => u8(byte))))
+  }
+
+  file
+}

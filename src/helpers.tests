@@ -1,5 +1,6 @@
 import codec
 import ./midi { Channel }
+import ./midi_file
 import ./outputs
 import ./recording { Recording }
 
@@ -13,6 +14,13 @@ pub fn recording_of(text: Str) -> Recording {
 pub fn merged(sources: [Str], onto: Channel? = none) -> Text {
   names: List<Text> = List.filled(sources.size, "source")
   outputs.merge(sources.map(text => recording_of(text)), names, :timed, onto).stream.utf8_lossy()
+}
+
+// The same for MIDI files.
+pub fn merged_files(files: [List<u8>], onto: Channel? = none) -> Text {
+  tracks = files.flat_map(file => midi_file.read(file))
+  names: List<Text> = List.filled(tracks.size, "source")
+  outputs.merge(tracks, names, :timed, onto).stream.utf8_lossy()
 }
 
 // The bytes that these digits spell. Spaces and line ends are only for the eye.

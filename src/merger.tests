@@ -1,4 +1,5 @@
-import ./helpers { merged, recording_of }
+import ./daw
+import ./helpers { merged, merged_files, recording_of }
 import ./midi { Channel }
 import ./model { Habits, Heard, Parameter }
 import ./outputs
@@ -41,6 +42,35 @@ test "Start and Stop don't overtake their source's notes" {
 
 test "silent sources make an empty stream" { expect merged(["", "5:"]) == "" }
 
+fn expect_as_meant(delivery: Delivery, habits: Habits, has_sysex: Bool) {
+  Delivery { due, added, got, .. } = delivery
+  expect (got.time, got.bytes) == (due.time, due.meant.bytes)
+  if not has_sysex { expect got.time == due.meant.time }
+
+  meant = due.meant.context
+  if got.is_value() { expect got.context.parameter == meant.parameter }
+  if got.controller() == 38 and meant.coarse is not none {
+    expect got.context.coarse == meant.coarse
+  }
+
+  // Only another source's System Reset can take away the coarse value that a parameter keeps.
+  if got.controller() == 38 and meant.kept is not none {
+    expect got.context.kept == meant.kept or (habits.obeys_resets and got.context.kept is none)
+  }
+
+  if got.is_program() { expect got.context.bank == meant.bank }
+
+  // What is sent again is the source's own, and goes to its channel along with the event.
+  for resent in added {
+    if resent.is_selection() { continue }
+    expect (resent.time, resent.bytes[0] % 16) == (got.time, got.bytes[0] % 16)
+    if resent.is_value() {
+      expect resent.context.parameter == meant.parameter
+        and resent.bytes[2] == (meant.coarse else meant.kept)
+    }
+  }
+}
+
 test "each event goes out just when it is due, and means what it would from its source alone" (
   seed: u64,
   has_sysex: Bool,
@@ -55,32 +85,23 @@ test "each event goes out just when it is due, and means what it would from its 
     habits,
     onto: onto,
   ) {
-    Delivery { due, added, got, .. } = delivery
-    expect (got.time, got.bytes) == (due.time, due.meant.bytes)
-    if not has_sysex { expect got.time == due.meant.time }
+    expect_as_meant(delivery, habits, has_sysex)
+  }
+}
 
-    meant = due.meant.context
-    if got.is_value() { expect got.context.parameter == meant.parameter }
-    if got.controller() == 38 and meant.coarse is not none {
-      expect got.context.coarse == meant.coarse
-    }
-
-    // Only another source's System Reset can take away the coarse value that a parameter keeps.
-    if got.controller() == 38 and meant.kept is not none {
-      expect got.context.kept == meant.kept or (habits.obeys_resets and got.context.kept is none)
-    }
-
-    if got.is_program() { expect got.context.bank == meant.bank }
-
-    // What is sent again is the source's own, and goes to its channel along with the event.
-    for resent in added {
-      if resent.is_selection() { continue }
-      expect (resent.time, resent.bytes[0] % 16) == (got.time, got.bytes[0] % 16)
-      if resent.is_value() {
-        expect resent.context.parameter == meant.parameter
-          and resent.bytes[2] == (meant.coarse else meant.kept)
-      }
-    }
+test "a track's event means what it would after its own events and the choices that it shares" (
+  seed: u64,
+  has_sysex: Bool,
+  habits: Habits,
+  channel: Channel,
+) {
+  onto = each(none, some(channel))
+  tracks = players.performance(seed, has_sysex)
+  per_file = 1 + Int(seed % 4)
+  stream = merged_files(tracks.chunks(per_file).map(texts => daw.file_of(texts)), onto)
+  files = List.filled_by(tracks.size, track => track / per_file)
+  for delivery in schedule.deliveries(tracks, stream, habits, onto: onto, files: files) {
+    expect_as_meant(delivery, habits, has_sysex)
   }
 }
 

@@ -58,11 +58,11 @@ pub fn moved(heard: Heard, onto: Channel?) -> Heard {
   }
 }
 
-fn schedule(sources: [Text], habits: Habits, onto: Channel?) -> List<Due> {
+fn schedule(sources: [Text], files: [Int], habits: Habits, onto: Channel?) -> List<Due> {
   var arrivals = List<Due>()
   for source, text in sources {
     for meant in model.hear(with_every_f7(text), habits) {
-      arrivals.push(Due { time: meant.time, source, meant: moved(meant, onto) })
+      arrivals.push(Due { time: meant.time, source, meant })
     }
   }
 
@@ -78,7 +78,40 @@ fn schedule(sources: [Text], habits: Habits, onto: Channel?) -> List<Due> {
   }
 
   if not waiting.is_empty() { panic("an event is never due") }
-  sent
+  for track in 0..files.size { share_with(track, files, habits, edit sent) }
+  sent.map(due => Due { ..due, meant: moved(due.meant, onto) })
+}
+
+// What the event chooses, if anything: its status, and whether it's a bank select.
+fn choice(event: Heard) -> (Int, Bool)? {
+  match event.controller() {
+    some(0 | 32) => (event.bytes[0], true)
+    some(98..=101) => (event.bytes[0], false)
+    else => none
+  }
+}
+
+// Gives the track's events the meaning that they have among all that counts as its own.
+fn share_with(track: Int, files: [Int], habits: Habits, edit sent: [Due]) {
+  var counted = List<Int>(), text = "", made = Set<(Int, Bool)>()
+  for at, due in sent {
+    chosen = choice(due.meant)
+    if due.source == track {
+      if chosen is some(own) { made.add(own) }
+    } else if files[due.source] != files[track] or made.has(chosen else continue) {
+      continue
+    }
+
+    counted.push(at)
+    text.add("0: {due.meant.bytes.map(byte => byte.hex(2)).join(" ")}\n")
+  }
+
+  for at, heard in model.hear(text, habits) {
+    edit due = sent[counted[at]]
+    if due.source == track {
+      due.meant = Heard { ..due.meant, context: heard.context, deselects: heard.deselects }
+    }
+  }
 }
 
 // `added` is what the merged stream has just ahead of the event. That is for the event's sake,
@@ -94,15 +127,17 @@ fn may_add(heard: Heard, meant: Heard) -> Bool {
 
 // Pairs each event that is due, apart from selections, with the next one in the merged stream.
 // A source means its own resets to be obeyed, whatever the real receiver does. Each SysEx from one
-// of the `bank_resetters` resets the receiver's banks.
+// of the `bank_resetters` resets the receiver's banks. If the sources are tracks, `files` says
+// which file each is in.
 pub fn deliveries(
   sources: [Text],
   stream: Str,
   habits: Habits,
   bank_resetters: [Int] = [],
   onto: Channel? = none,
+  files: [Int] = [],
 ) -> List<Delivery> {
-  all_due = schedule(sources, Habits { clears_lsb: habits.clears_lsb }, onto)
+  all_due = schedule(sources, files, Habits { clears_lsb: habits.clears_lsb }, onto)
   sysex_ends = all_due.filter(due => due.meant.bytes == [0xF7])
   bank_resets = sysex_ends.map(end => bank_resetters.has(end.source))
   var heard = Deque.of(model.hear(stream, habits, bank_resets))
