@@ -17,10 +17,12 @@ None.
    after its last data byte.
 8. A MIDI file that it writes is valid, and plays each message of the merged stream once, in the order
    they end, never early and under 0.02 ms late, however long the take.
-9. A track merges exactly as a text source with the same bytes at the same times would.
+9. Apart from the bank selects and selections that it takes from its file's other tracks, a track merges
+   exactly as a text source with the same bytes at the same times would.
 10. With `--channel N`, every channel message in the merged stream is on channel N.
 11. `--channel` changes no note's key, velocity, time or order.
 12. A Start, Continue or Stop keeps its place among all that its source sent.
+13. Once a track has selected a bank or a parameter itself, no other track changes that choice.
 
 ## Other rules
 - Without `--force`, a file that turns up at `--out` during the merge is refused too. Any link that leads
@@ -64,6 +66,10 @@ None.
 
 ## MIDI files
 - A track that has no MIDI bytes, such as a tempo track, still has its number.
+- A track's own half of a bank or a selection joins the half that it took from another track. Its own
+  reset clears what it took, but never makes it follow the others again once it has chosen for itself.
+- Tracks share by the channel that a message came on, and in the order of the merged stream. So at equal
+  times, a later track's choice comes too late for an earlier one. A file that's named twice counts as two.
 - A channel event always gives its status, even one that the file omits. So it ends a SysEx that lacks
   its F7, and cuts short a message that an F7 event began.
 - A track's damage is reported at the time of the byte whose line would be reported, as in

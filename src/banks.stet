@@ -17,6 +17,18 @@ pub fn Bank.new() -> Bank {
   Bank {}
 }
 
+pub fn selects_bank(control: Control) -> Bool {
+  control.number == select_msb or control.number == select_lsb
+}
+
+pub fn Bank.follow(edit self, control: Control) {
+  if control.number == select_msb {
+    self = Bank { ..self, msb: control.value, is_msb_last: true }
+  } else if control.number == select_lsb {
+    self = Bank { ..self, lsb: control.value, is_msb_last: false }
+  }
+}
+
 // Some receivers clear the LSB at each MSB, and others keep it. This is what the first kind holds.
 fn Bank.cleared_lsb(self) -> Data {
   if @is_msb_last { 0 } else { @lsb }
@@ -101,11 +113,10 @@ pub fn Output.follow(edit self, edit own: Bank, control: Control) {
     }
   }
 
+  own.follow(control)
   if control.number == select_msb {
-    own = Bank { ..own, msb: control.value, is_msb_last: true }
     self = Output { ..self, msb: :known(control.value), cleared_lsb: :known(0) }
   } else if control.number == select_lsb {
-    own = Bank { ..own, lsb: control.value, is_msb_last: false }
     self = Output { ..self, lsb: :known(control.value), cleared_lsb: :known(control.value) }
   }
 }

@@ -10,17 +10,31 @@ pub fn recording_of(text: Str) -> Recording {
   reader.finish()
 }
 
+// Numbers for so many sources that are each a file of their own.
+pub fn apart(count: Size) -> List<Size> { List.filled_by(count, source => source) }
+
 // Merges sources that are given as text, and returns the stream as text.
 pub fn merged(sources: [Str], onto: Channel? = none) -> Text {
   names: List<Text> = List.filled(sources.size, "source")
-  outputs.merge(sources.map(text => recording_of(text)), names, :timed, onto).stream.utf8_lossy()
+  outputs.merge(
+    sources.map(text => recording_of(text)),
+    apart(sources.size),
+    names,
+    :timed,
+    onto,
+  ).stream.utf8_lossy()
 }
 
 // The same for MIDI files.
 pub fn merged_files(files: [List<u8>], onto: Channel? = none) -> Text {
-  tracks = files.flat_map(file => midi_file.read(file))
+  var tracks = List<Recording>(), numbers = List<Size>()
+  for number, file in files {
+    tracks.append(midi_file.read(file))
+    numbers.grow_to(tracks.size, number)
+  }
+
   names: List<Text> = List.filled(tracks.size, "source")
-  outputs.merge(tracks, names, :timed, onto).stream.utf8_lossy()
+  outputs.merge(tracks, numbers, names, :timed, onto).stream.utf8_lossy()
 }
 
 // The bytes that these digits spell. Spaces and line ends are only for the eye.

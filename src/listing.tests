@@ -1,4 +1,4 @@
-import ./helpers { merged, recording_of }
+import ./helpers { apart, merged, recording_of }
 import ./midi { Channel }
 import ./model { Habits, Heard }
 import ./outputs
@@ -6,7 +6,13 @@ import ./players
 import ./schedule { Delivery }
 
 fn listed(sources: [Str], names: [Text] = ["keyboard", "pâds"], onto: Channel? = none) -> Text {
-  outputs.merge(sources.map(text => recording_of(text)), names, :timed, onto).list
+  outputs.merge(
+    sources.map(text => recording_of(text)),
+    apart(sources.size),
+    names,
+    :timed,
+    onto,
+  ).list
 }
 
 // The event column for one source's bytes.

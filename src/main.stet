@@ -31,8 +31,9 @@ type ChannelNumber = Int where 1 <= it <= 16
 
 type Failure = bad_input(LogLine) | write_failed(LogLine)
 
-// `track` counts from 1, and is none unless the file has several.
-data Origin { file: cli.File, track: Int? }
+// `position` is the file's among the sources, so one that is named twice counts as two. `track`
+// counts from 1, and is none unless the file has several.
+data Origin { file: cli.File, position: Size, track: Int? }
 
 fn Origin.suffix(self) -> LogLine {
   if @track is some(number) { "#{number}" } else { "" }
@@ -85,10 +86,10 @@ fn read_recordings(take input: io.Reader) -> List<Recording> {
 // Each of `origins` says where the recording at the same position is from.
 fn read_sources(sources: [cli.File]) -> (List<Origin>, List<Recording>) {
   var origins = List<Origin>(), recordings = List<Recording>()
-  for file in sources {
+  for position, file in sources {
     tracks = read_source(file)
     for number in 1..=tracks.size {
-      origins.push(Origin { file, track: if tracks.size > 1 { number } else { none } })
+      origins.push(Origin { file, position, track: if tracks.size > 1 { number } else { none } })
     }
 
     recordings.append(tracks)
@@ -191,7 +192,8 @@ fn run(options: Options) -> u8 {
   names =
     origins.map(origin => printf.replace_control_chars("{origin.file.text()}{origin.suffix()}"))
   onto = options.channel.map(number => u8(number - 1))
-  merged = outputs.merge(recordings, names, format, onto) catch too_long {
+  files = origins.map(origin => origin.position)
+  merged = outputs.merge(recordings, files, names, format, onto) catch too_long {
     fail Failure.bad_input("{options.out}: {too_long.message()}")
   }
 

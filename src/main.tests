@@ -401,6 +401,15 @@ test "a setup track's bank and selection hold for its file's other tracks" with 
   })
 }
 
+test "a setup track holds for no other file" with scenarios {
+  with_tool(() => {
+    write_file("setup.mid", whole_file("0001 0002 0060", ["", setup_track]))
+    write_file("take.mid", whole_file("0001 0002 0060", [playing_track, ""]))
+    expect run_command("setup.mid take.mid --out new").exit_code == 0
+    expect read_file("new") == "0: B0 00 05 20 01\n500: 00 00 20 00 C0 07 B0 06 0C\n"
+  })
+}
+
 test "tracks go at their file's place, and its tempo holds for no other file" with scenarios {
   with_tool(() => {
     write_file("fast.txt", whole_file("0001 0002 0001", ["00FF510303D090 02C001", "02C002"]))

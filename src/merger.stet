@@ -34,12 +34,14 @@ pub spec fn Merger.stream(self) -> [Sent] { @routes.stream }
 // The channel that the merge was asked to play on.
 pub spec fn Merger.onto(self) -> Channel? { @routes.onto }
 
-pub fn Merger.new(recordings: [Recording], onto: Channel?) -> Merger {
+// Recordings with the same number in `files` are tracks of one file.
+pub fn Merger.new(recordings: [Recording], files: [Size], onto: Channel?) -> Merger {
+  require files.size == recordings.size
   claim result.timeline.recordings == recordings and not result.timeline.is_in_sysex()
   claim result.onto() == onto
   claim result.stream().size == 0 and every sent in result.timeline.sent { sent.size == 0 }
 
-  Merger { timeline: Timeline.new(recordings), routes: Router.new(recordings.size, onto) }
+  Merger { timeline: Timeline.new(recordings), routes: Router.new(files, onto) }
 }
 
 pub fn Merger.next(edit self) -> Turn? {

@@ -1,5 +1,5 @@
 import ./daw
-import ./helpers { merged, merged_files, recording_of }
+import ./helpers { apart, merged, merged_files, recording_of }
 import ./midi { Channel }
 import ./model { Habits, Heard, Parameter }
 import ./outputs
@@ -264,5 +264,6 @@ test "a SysEx that lacks its F7 gives the stream and the list that it would with
   names = List.filled_by(sources.size, source => "source {source}")
   lacking = sources.map(text => recording_of(text))
   whole = sources.map(text => recording_of(schedule.with_every_f7(text)))
-  expect outputs.merge(lacking, names, :timed) == outputs.merge(whole, names, :timed)
+  files = apart(sources.size)
+  expect outputs.merge(lacking, files, names, :timed) == outputs.merge(whole, files, names, :timed)
 }

@@ -7,15 +7,16 @@ import ./stream_writer { Format, StreamWriter }
 
 pub data Outputs { stream: List<u8>, list: Text }
 
-// `names` has a name for each recording. Every channel message goes out on `onto`, if that is
-// given.
+// For each recording, `files` has the number of its file, and `names` its name. Every channel
+// message goes out on `onto`, if that is given.
 pub fn merge(
   recordings: [Recording],
+  files: [Size],
   names: [Text],
   format: Format,
   onto: Channel? = none,
 ) -> Outputs {
-  var turns = Merger.new(recordings, onto)
+  var turns = Merger.new(recordings, files, onto)
   var writer = StreamWriter.new(format), list = Listing.new(names)
   while turns.next() is some(turn) {
     invariant writer.is_in_sysex() == turns.timeline.is_in_sysex()

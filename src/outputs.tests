@@ -1,4 +1,4 @@
-import ./helpers { recording_of }
+import ./helpers { apart, recording_of }
 import ./host { Played }
 import ./midi { Channel }
 import ./model
@@ -42,9 +42,10 @@ test "a MIDI file plays each message of the stream once, in order and on time, a
   due = messages_in(helpers.merged(sources.map(text => text[..]), onto))
 
   recordings = sources.map(text => recording_of(stretched(text, microseconds)))
-  merged = merge(recordings, names, :midi_file, onto)
+  files = apart(sources.size)
+  merged = merge(recordings, files, names, :midi_file, onto)
   played = host.play(merged.stream)
   expect played.map(each => each.bytes) == due.map(each => each.1)
   for at, (time, _) in due { expect 0 <= played[at].tick * 20 - time * microseconds < 20 }
-  expect merged.list == merge(recordings, names, :timed, onto).list
+  expect merged.list == merge(recordings, files, names, :timed, onto).list
 }

@@ -112,7 +112,7 @@ pub fn Input.new() -> Input {
   Input {}
 }
 
-fn Input.follow(edit self, control: Control) {
+pub fn Input.follow(edit self, control: Control) {
   claim every watched: Target {
     alone(self, watched) == hear_as_meant(alone(old self, watched), control)
   }

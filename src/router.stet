@@ -2,6 +2,9 @@
 //
 // A source's selections are kept by the channel that they came on, and the merged stream's by the
 // channel that they went out on. So channels that are moved onto one take turns, as sources do.
+//
+// A MIDI file may select a bank or a parameter on one track, and use it on another. So until a
+// track has made such a choice on a channel itself, it follows its file's other tracks.
 part proofs/router
 
 import ./banks { Bank }
@@ -17,8 +20,26 @@ type SourceChannel {
   bank: Bank = Bank.new(),
 }
 
+type Choice = bank | parameter
+
+fn choice_of(control: Control) -> Choice? {
+  if banks.selects_bank(control) { return :bank }
+  if parameters.role(control.number) is :select_msb(_) | :select_lsb(_) { :parameter } else { none }
+}
+
+// Which choices a source has ever made itself on one channel. No reset undoes that.
+type Chosen { bank: Bool = false, parameter: Bool = false }
+
+fn Chosen.has(self, choice: Choice) -> edit Bool {
+  match choice {
+    :bank => @bank
+    :parameter => @parameter
+  }
+}
+
 type Source {
   channels: [SourceChannel; 16] = [SourceChannel {}; 16],
+  chosen: [Chosen; 16] = [Chosen {}; 16],
   played: ProofOnly<List<Event>> = proof_only([]),
 }
   claim every channel in 0..16 {
@@ -32,10 +53,11 @@ type OutputChannel {
   banks: banks.Output = banks.Output.new(),
 }
 
-// Every channel message goes out on `onto`, if that is given. `stream` is all that `route` has
-// returned.
+// Every channel message goes out on `onto`, if that is given. Sources with the same number in
+// `files` are tracks of one file. `stream` is all that `route` has returned.
 pub type Router {
   pub readonly onto: Channel?,
+  pub readonly files: List<Size>,
   sources: List<Source>,
   outputs: [OutputChannel; 16] = [OutputChannel {}; 16],
   pub readonly stream: ProofOnly<List<Sent>> = proof_only([]),
@@ -55,11 +77,11 @@ pub spec fn Router.played(self, source: Int) -> [Event] {
   if @sources.get(source) is some(own) { own.played } else { [] }
 }
 
-pub fn Router.new(source_count: Size, onto: Channel?) -> Router {
-  claim result.source_count() == source_count and result.onto == onto and result.stream.size == 0
-  claim every source in 0..source_count { result.played(source).size == 0 }
+pub fn Router.new(files: [Size], onto: Channel?) -> Router {
+  claim result.source_count() == files.size and result.onto == onto and result.stream.size == 0
+  claim every source in 0..files.size { result.played(source).size == 0 }
 
-  Router { onto, sources: List.filled(source_count, Source {}) }
+  Router { onto, files, sources: List.filled(files.size, Source {}) }
 }
 
 // Returns the events that give a source's event its own meaning in the merged stream. Call it in
@@ -91,7 +113,22 @@ pub fn Router.route(edit self, source: Size, event: Event) -> List<Event> {
   sent = forward(edit @outputs, source, edit own.channels, event, @onto)
   own.played = proof_only(own.played + [event])
   @stream = proof_only(@stream + [Sent { source, events: sent }])
+  share(edit @sources, @files, source, event)
   sent
+}
+
+// Gives a choice to each track of the sender's file that hasn't made its own.
+fn share(edit sources: [Source], files: [Size], sender: Size, event: Event) {
+  :message(message) = event else return
+  control = message.control() else return
+  choice = choice_of(control) else return
+  channel = message.channel()
+  sources[sender].chosen[channel].has(choice) = true
+  for at, edit track in sources {
+    if files[at] != files[sender] or track.chosen[channel].has(choice) { continue }
+    track.channels[channel].bank.follow(control)
+    track.channels[channel].parameters.follow(control)
+  }
 }
 
 // Returns the source's selection on the event's channel, if the event is a control change.

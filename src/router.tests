@@ -1,4 +1,5 @@
-import ./helpers { merged }
+import ./daw
+import ./helpers { merged, merged_files }
 
 // In hex, 63 and 62 select an NRPN, 65 and 64 select an RPN, and 06, 26, 60 and 61 change it.
 
@@ -151,4 +152,40 @@ test "a moved Reset All Controllers doesn't take away another channel's paramete
 test "a selection that another moved channel has put in force is left out" {
   expect merged(["0: B0 63 01 62 08 06 10\n1: B9 63 01 62 08 06 11"], onto: 2)
     == "0: B2 63 01 62 08 06 10\n1: 06 11\n"
+}
+
+fn merged_tracks(tracks: [Text], onto: Channel? = none) -> Text {
+  merged_files([daw.file_of(tracks)], onto)
+}
+
+test "a track's own half of a choice joins the shared half, and no other track changes it then" {
+  expect merged_tracks(["0: B0 63 01 62 08\n2: 63 02", "1: B0 62 09\n3: 06 10"])
+    == "3: B0 63 01 62 09 06 10\n"
+  expect merged_tracks(["0: B0 00 05\n2: 00 06", "1: B0 20 01\n3: C0 07"])
+    .ends_with("\n3: 00 05 20 01 C0 07\n")
+}
+
+test "a track's banks and selections are its own separately, and on each channel" {
+  setup: Text = "1: B0 00 05 65 00 64 00"
+  (own, end) = each(
+    ("B0 00 02", "2: 65 00 64 00 06 0C 00 02 20 00 C0 07\n"),
+    ("B0 63 01 62 08", "2: 63 01 62 08 06 0C C0 07\n"),
+    ("B1 00 02 63 01", "2: 65 00 64 00 06 0C C0 07\n"),
+  )
+  expect merged_tracks([setup, "0: {own}\n2: B0 06 0C C0 07"], each(none, some(0))).ends_with(end)
+}
+
+test "a reset or a value isn't shared" {
+  expect merged_tracks(["0: B0 00 05 65 00 64 00 06 02 79 00 FF", "1: C0 07 B0 26 05"])
+    .ends_with("\n1: B0 00 05 20 00 C0 07 B0 65 00 64 00 26 05\n")
+}
+
+test "a track's own reset clears what it shares, but doesn't make it share again" {
+  expect merged_tracks(["0: B0 65 00 64 00", "1: B0 79 00 06 0C"]) == "1: B0 79 00 06 0C\n"
+  expect merged_tracks(["1: B0 65 00 64 00", "0: B0 63 01 FF\n2: B0 06 0C"])
+    == "0: FF\n2: B0 06 0C\n"
+}
+
+test "at equal times, a choice is shared only ahead of later tracks' events" {
+  expect merged_tracks(["0: C0 01", "0: B0 00 05", "0: C0 02"]) == "0: C0 01 B0 00 05 C0 02\n"
 }
