@@ -4,9 +4,10 @@ import ./gate { Arrival }
 import ./midi { Channel, Event }
 import ./order { framing_after, framing_when, same_order }
 import ./parameters { Selection }
-import ./receiver { Sent }
+import ./receiver { Sent, View }
 import ./recording { Recording, Timed }
 import ./router { Router }
+import ./sharing { has_own_bank, has_own_parameter, takes_up }
 import ./stream_text { Milliseconds }
 import ./timeline { Timeline }
 
@@ -27,6 +28,10 @@ pub type Merger { pub readonly timeline: Timeline, routes: Router }
   // The router has been given just what has gone out, each event under its own source.
   claim @routes.source_count() == @timeline.sent.size
   claim every source, sent in @timeline.sent { @routes.played(source) == events_in(sent) }
+  // A source that has its file to itself, as a text source does, takes up nothing.
+  claim every source, sent in @timeline.sent {
+    if sharing.is_alone(source, @routes.files) { @routes.counted(source) == events_in(sent) }
+  }
 
 // What went out in each turn so far.
 pub spec fn Merger.stream(self) -> [Sent] { @routes.stream }
@@ -34,11 +39,18 @@ pub spec fn Merger.stream(self) -> [Sent] { @routes.stream }
 // The channel that the merge was asked to play on.
 pub spec fn Merger.onto(self) -> Channel? { @routes.onto }
 
+// The number of each source's file.
+pub spec fn Merger.files(self) -> [Size] { @routes.files }
+
+// The events so far that count as the source's own.
+pub spec fn Merger.counted(self, source: Int) -> [Event] { @routes.counted(source) }
+
 // Recordings with the same number in `files` are tracks of one file.
 pub fn Merger.new(recordings: [Recording], files: [Size], onto: Channel?) -> Merger {
   require files.size == recordings.size
   claim result.timeline.recordings == recordings and not result.timeline.is_in_sysex()
-  claim result.onto() == onto
+  claim result.onto() == onto and result.files() == files
+  claim every source in 0..files.size { result.counted(source).size == 0 }
   claim result.stream().size == 0 and every sent in result.timeline.sent { sent.size == 0 }
 
   Merger { timeline: Timeline.new(recordings), routes: Router.new(files, onto) }
@@ -48,6 +60,7 @@ pub fn Merger.next(edit self) -> Turn? {
   spec sent = old @timeline.sent
   claim terminates
   claim @timeline.recordings == old @timeline.recordings and @onto() == (old self).onto()
+  claim @files() == (old self).files()
   claim if result is some(turn) {
     turn.time == @timeline.time
       and turn.onto == @onto()
@@ -65,8 +78,33 @@ pub fn Merger.next(edit self) -> Turn? {
     every source, each in @timeline.recordings { same_order(sent[source], each.events) }
   }
 
-  // After the whole merged stream so far, the event means what it would after its source's alone,
-  // on the channel that it came on.
+  // The event counts as its source's own, and as that of each track of its file that takes it up.
+  claim if result is some(Turn { arrival, .. }) {
+    every each, played in sent {
+      counts = each == arrival.source
+        or (@files()[each] == @files()[arrival.source]
+          and takes_up(events_in(played), arrival.event))
+      @counted(each) == (old self).counted(each) + if counts { [arrival.event] } else { [] }
+    }
+  }
+
+  // Once a track has selected a bank or a parameter itself, no other changes that choice.
+  claim every each, played in sent {
+    every channel in 0..16 {
+      every view: View {
+        was = receiver.meant(view, channel, (old self).counted(each))
+        now = receiver.meant(view, channel, @counted(each))
+        if result is some(turn) and turn.arrival.source != each {
+          (not has_own_bank(channel, events_in(played)) or now.bank == was.bank)
+            and (not has_own_parameter(channel, events_in(played))
+              or now.parameters == was.parameters)
+        }
+      }
+    }
+  }
+
+  // After the whole merged stream so far, the event means what it would after just the events that
+  // count as its source's own, on the channel that it came on.
   claim if result is some(turn) {
     every channel in 0..16 {
       every habits: receiver.Habits {
@@ -78,7 +116,7 @@ pub fn Merger.next(edit self) -> Turn? {
           receiver.meant(
             habits.view(),
             router.came_on(turn.arrival.event),
-            events_in(sent[turn.arrival.source]),
+            (old self).counted(turn.arrival.source),
           ),
         )
       }

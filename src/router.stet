@@ -14,38 +14,67 @@ import ./receiver {
   Habits, Sent, State, View, control_on, hear_events, hear_meant, is_bank_select, is_program_on,
   is_selection, is_value, meant, real, target, with_bank_reset,
 }
+import ./sharing { has_own_bank, has_own_parameter, selects_bank, selects_parameter, takes_up }
 
 type SourceChannel {
   parameters: parameters.Input = parameters.Input.new(),
   bank: Bank = Bank.new(),
 }
 
-type Choice = bank | parameter
+// Half of a bank select or of a selection.
+data Choice { channel: Channel, control: Control, is_bank: Bool }
 
-fn choice_of(control: Control) -> Choice? {
-  if banks.selects_bank(control) { return :bank }
-  if parameters.role(control.number) is :select_msb(_) | :select_lsb(_) { :parameter } else { none }
-}
+fn choice_in(event: Event) -> Choice? {
+  claim if result is some(choice) {
+    choice.is_valid() and choice.event() == event
+  } else {
+    every channel in 0..16 {
+      not selects_bank(channel, event) and not selects_parameter(channel, event)
+    }
+  }
 
-// Which choices a source has ever made itself on one channel. No reset undoes that.
-type Chosen { bank: Bool = false, parameter: Bool = false }
-
-fn Chosen.has(self, choice: Choice) -> edit Bool {
-  match choice {
-    :bank => @bank
-    :parameter => @parameter
+  :message(message) = event else return none
+  control = try message.control()
+  is_bank = banks.selects_bank(control)
+  if is_bank or parameters.role(control.number) is :select_msb(_) | :select_lsb(_) {
+    Choice { channel: message.channel(), control, is_bank }
+  } else {
+    none
   }
 }
 
+// The channels on which a source has ever chosen for itself. No reset undoes that.
+type Chosen { banks: [Bool; 16] = [false; 16], parameters: [Bool; 16] = [false; 16] }
+
+fn Chosen.follow(edit self, event: Event) {
+  claim every channel in 0..16 {
+    @banks[channel] == ((old @banks)[channel] or selects_bank(channel, event))
+      and @parameters[channel] == ((old @parameters)[channel] or selects_parameter(channel, event))
+  }
+
+  choice = choice_in(event) else return
+  if choice.is_bank { @banks[choice.channel] = true } else { @parameters[choice.channel] = true }
+}
+
+fn Chosen.has(self, choice: Choice) -> Bool {
+  if choice.is_bank { @banks[choice.channel] } else { @parameters[choice.channel] }
+}
+
+// `counted` is what the source has `played`, with the choices that it took up from other tracks.
 type Source {
   channels: [SourceChannel; 16] = [SourceChannel {}; 16],
-  chosen: [Chosen; 16] = [Chosen {}; 16],
+  chosen: Chosen = Chosen {},
   played: ProofOnly<List<Event>> = proof_only([]),
+  counted: ProofOnly<List<Event>> = proof_only([]),
 }
   claim every channel in 0..16 {
     every view: View {
-      @channels[channel].alone(view) == meant(view, channel, @played)
+      @channels[channel].alone(view) == meant(view, channel, @counted)
     }
+  }
+  claim every channel in 0..16 {
+    @chosen.banks[channel] == has_own_bank(channel, @played)
+      and @chosen.parameters[channel] == has_own_parameter(channel, @played)
   }
 
 type OutputChannel {
@@ -62,6 +91,7 @@ pub type Router {
   outputs: [OutputChannel; 16] = [OutputChannel {}; 16],
   pub readonly stream: ProofOnly<List<Sent>> = proof_only([]),
 }
+  claim @files.size == @sources.size
   claim every channel in 0..16 {
     every habits: Habits {
       every player: Size {
@@ -77,9 +107,18 @@ pub spec fn Router.played(self, source: Int) -> [Event] {
   if @sources.get(source) is some(own) { own.played } else { [] }
 }
 
+// The same, with the events of other tracks that count as the source's own.
+pub spec fn Router.counted(self, source: Int) -> [Event] {
+  if @sources.get(source) is some(own) { own.counted } else { [] }
+}
+
 pub fn Router.new(files: [Size], onto: Channel?) -> Router {
   claim result.source_count() == files.size and result.onto == onto and result.stream.size == 0
-  claim every source in 0..files.size { result.played(source).size == 0 }
+  claim every source in 0..files.size {
+    result.played(source).size == 0 and result.counted(source).size == 0
+  }
+
+  claim result.files == files
 
   Router { onto, files, sources: List.filled(files.size, Source {}) }
 }
@@ -90,7 +129,8 @@ pub fn Router.route(edit self, source: Size, event: Event) -> List<Event> {
   claim passes_on(moved(event, @onto), result)
 
   // On every channel of every receiver, whatever was sent before and by whichever source, the event
-  // means what it would if the receiver had heard only this source, on the channel that it came on.
+  // means what it would if the receiver had heard only what counts as this source's, on the channel
+  // that it came on.
   claim every channel in 0..16 {
     every habits: Habits {
       keeps_meaning(
@@ -98,37 +138,58 @@ pub fn Router.route(edit self, source: Size, event: Event) -> List<Event> {
         moved(event, @onto),
         result,
         real(habits, channel, source, old @stream),
-        meant(habits.view(), came_on(event), (old self).played(source)),
+        meant(habits.view(), came_on(event), (old self).counted(source)),
       )
     }
   }
 
   claim @stream == old @stream + [Sent { source, events: result }]
-  claim @source_count() == (old self).source_count() and @onto == old @onto
+  claim @source_count() == (old self).source_count() and @onto == old @onto and @files == old @files
   claim every each in 0..@source_count() {
     @played(each) == (old self).played(each) + if each == source { [event] } else { [] }
   }
 
+  claim every each in 0..@source_count() {
+    counts = each == source
+      or (@files[each] == @files[source] and takes_up((old self).played(each), event))
+    @counted(each) == (old self).counted(each) + if counts { [event] } else { [] }
+  }
+
   edit own = @sources[source]
   sent = forward(edit @outputs, source, edit own.channels, event, @onto)
+  own.chosen.follow(event)
   own.played = proof_only(own.played + [event])
+  own.counted = proof_only(own.counted + [event])
   @stream = proof_only(@stream + [Sent { source, events: sent }])
-  share(edit @sources, @files, source, event)
+  if choice_in(event) is some(choice) { share(edit @sources, @files, @files[source], choice) }
   sent
 }
 
-// Gives a choice to each track of the sender's file that hasn't made its own.
-fn share(edit sources: [Source], files: [Size], sender: Size, event: Event) {
-  :message(message) = event else return
-  control = message.control() else return
-  choice = choice_of(control) else return
-  channel = message.channel()
-  sources[sender].chosen[channel].has(choice) = true
-  for at, edit track in sources {
-    if files[at] != files[sender] or track.chosen[channel].has(choice) { continue }
-    track.channels[channel].bank.follow(control)
-    track.channels[channel].parameters.follow(control)
+// Offers a choice to each track of the file that it was made in.
+fn share(edit sources: [Source], files: [Size], file: Size, choice: Choice) {
+  proved require files.size == sources.size, choice.is_valid()
+  claim every at, track in sources {
+    track.was_offered((old sources)[at], files[at] == file, choice)
   }
+
+  for at in 0..sources.size {
+    invariant every each, track in sources {
+      track.was_offered((old sources)[each], each < at and files[each] == file, choice)
+    }
+
+    if files[at] == file { sources[at].offer(choice) }
+  }
+}
+
+fn Source.offer(edit self, choice: Choice) {
+  proved require choice.is_valid()
+  claim @was_offered(old self, true, choice)
+
+  if @chosen.has(choice) { return }
+  edit channel = @channels[choice.channel]
+  channel.bank.follow(choice.control)
+  channel.parameters.follow(choice.control)
+  @counted = proof_only(@counted + [choice.event()])
 }
 
 // Returns the source's selection on the event's channel, if the event is a control change.
@@ -136,7 +197,7 @@ pub fn Router.selection_for(self, source: Size, event: Event) -> Selection? {
   claim every channel in 0..16 {
     if control_on(channel, event) is not none {
       result is some(selection)
-        and parameters.selected(selection) == meant(View {}, channel, @played(source)).parameters
+        and parameters.selected(selection) == meant(View {}, channel, @counted(source)).parameters
     }
   }
 
