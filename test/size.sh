@@ -41,3 +41,17 @@ grep -q " 0.000  unended .*SysEx of $((2 * count + 2)) bytes" list
 [ "$(grep -c 'SysEx of 3 bytes' list)" = $count ]
 [ "$(grep -c 'NRPN 1/8 coarse' list)" = $count ]
 [ "$(grep -c waited list)" = 0 ]
+
+# One source sets every NRPN on every channel, and another changes them all. Each of the first's fine
+# values then gets its own coarse value back.
+sweep() {
+  awk -v time="$1" -v change="$2" 'BEGIN {
+    for (n = 0; n < 262144; n++)
+      printf "%d: B%X 63 %02X 62 %02X %s\n", time, int(n / 16384), int(n / 128) % 128, n % 128, change
+  }'
+}
+{ sweep 0 '06 40'; sweep 2 '26 05'; } > first
+sweep 1 '06 10' > second
+
+"$PROGRAM" first second -o merged --force > list
+[ "$(grep -c 'fine 5, making 8197 .*coarse value resent' list)" = 262144 ]
