@@ -1,7 +1,10 @@
 # Notes
 
 ## Open questions
-None.
+- Should a zeroed track be merged if its zeros stop in the middle of an event? It's refused as broken,
+  with exit code 2, as any track that ends there is.
+- Does another source's System Reset count as changing a coarse value that was deselected? It doesn't
+  now, so that value isn't sent again.
 
 ## Rules that must always hold
 1. Every value reaches the parameter that its own controller selected, on the channel that it came on.
@@ -25,8 +28,8 @@ None.
 13. Once a track has selected a bank or a parameter itself, no other track changes that choice.
 
 ## Other rules
-- Without `--force`, a file that turns up at `--out` during the merge is refused too. Any link that leads
-  where standard output does counts as `/dev/stdout`, but that file's own name doesn't.
+- Without `--force`, a file that turns up at `--out` during the merge is refused too. Any link that
+  leads where standard output does counts as `/dev/stdout`, but that file's own name doesn't.
 - Lines end with LF or CR LF. A source with a CR in the middle of a line is refused.
 - Each source, and the receiver, starts as at power-up: no status, no parameter selected, and bank 0.
 - A selection that no value follows isn't sent, unless it's the deselection RPN 127/127. So
@@ -41,8 +44,8 @@ None.
   needs it, and its LSB goes first if that isn't 0 and its source gave the MSB last.
 - Until its source selects another parameter or deselects, a coarse value is sent again if any receiver
   could have lost it. After that, it's only if the merged stream has since stepped that parameter or
-  left it with a different coarse value, and not for another source's reset, SysEx or fine value. One that
-  was given with no parameter selected isn't sent again then.
+  left it with a different coarse value, and not for another source's reset, SysEx or fine value. One
+  that was given with no parameter selected isn't sent again then.
 - A System Reset waits for another source's SysEx, as a message does. A source's real-time bytes wait
   behind its own waiting System Reset, Song Position or Song Select.
 - A message's place among real-time bytes is that of its last byte, and a selection's is that of the
@@ -68,8 +71,9 @@ None.
 - A track that has no MIDI bytes, such as a tempo track, still has its number.
 - A track's own half of a bank or a selection joins the half that it took from another track. Its own
   reset clears what it took, but never makes it follow the others again once it has chosen for itself.
-- Tracks share by the channel that a message came on, and in the order of the merged stream. So at equal
-  times, a later track's choice comes too late for an earlier one. A file that's named twice counts as two.
+- Tracks share by the channel that a message came on, and in the order of the merged stream. So at
+  equal times, a later track's choice comes too late for an earlier one. A file that's named twice
+  counts as two.
 - A channel event always gives its status, even one that the file omits. So it ends a SysEx that lacks
   its F7, and cuts short a message that an F7 event began.
 - A track's damage is reported at the time of the byte whose line would be reported, as in
@@ -84,7 +88,8 @@ None.
   length is impossible if it takes over 4 bytes, and so is an End of Track whose length isn't 0.
 - An event is impossible if it begins with F1 to F6 or F8 to FE, omits a status that its track never
   gave, or has a data byte or a meta type above 7F.
-- MIDI bytes later than a text source's time can be (about 292,000 years) are refused, with their offset.
+- MIDI bytes later than a text source's time can be (about 292,000 years) are refused, with their
+  offset.
 - In a file that's written, a silence counts from the start or the event before, so it includes the
   time that a SysEx takes to arrive.
 - A SysEx of over 256 MB or a track of over 4 GB is refused too, since a MIDI file can't hold it.
