@@ -323,8 +323,6 @@ fn events_on(channel: Channel, controls: [Control]) -> List<Event> {
 
   claim every before: State {
     every at in 0..result.size { is_heard_as(before, channel, result[..at], controls[..at]) }
-  } by {
-    hears_controls(before, channel, result[..at], controls[..at])
   }
 
   claim every before: State {
