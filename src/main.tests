@@ -21,6 +21,15 @@ pub fn with_tool(scene: fn()) {
   scenarios.run(main, autostart: false, files: files, scene)
 }
 
+// Passes `scene` the options for each kind of --out, and expects that it writes none of them.
+pub fn expect_nothing_written(scene: fn(Str)) {
+  with_tool(() => {
+    scene(each("--out new", "--out earlier_take --force", "--out earlier_take"))
+    expect read_file_bytes("new") is none
+    expect read_file("earlier_take") == "0: FE\n"
+  })
+}
+
 test "the merged stream is saved, and its list is printed" with scenarios {
   with_tool(() => {
     expect run_command("keys knobs --out new") == CommandResult {
@@ -55,15 +64,14 @@ test "damaged MIDI is reported, and the rest is merged" with scenarios {
 }
 
 test "a source that can't be read stops the run before anything is written" with scenarios {
-  with_tool(() => {
-    expect run_command("keys typo -o earlier_take") == CommandResult {
+  expect_nothing_written(out => {
+    expect run_command("keys typo {out}") == CommandResult {
       exit_code: 2,
       stderr: "midimerge: typo: line 2: expected bytes of two hex digits each, with spaces between them\n",
     }
 
-    expect run_command("keys absent -o earlier_take")
+    expect run_command("keys absent {out}")
       == CommandResult { exit_code: 2, stderr: "midimerge: absent: no such file or folder\n" }
-    expect read_file("earlier_take") == "0: FE\n"
   })
 }
 

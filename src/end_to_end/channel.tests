@@ -1,7 +1,7 @@
 // Runs the command with --channel.
 import server/scenarios { CommandResult, read_file, read_file_bytes, run_command, write_file }
 import ../helpers { hex }
-import ../main { with_tool }
+import ../main { expect_nothing_written, with_tool }
 
 fn write_keys_and_pads() {
   write_file("keys.txt", "0: 90 3C 64\n20: 3C 00\n30: E0 00 50\n")
@@ -106,12 +106,11 @@ test "--channel changes no report of damage" with scenarios {
 }
 
 test "a --channel that isn't from 1 to 16 is refused, and nothing is written" with scenarios {
-  with_tool(() => {
+  expect_nothing_written(out => {
     number = each("0", "17", "-1", "257", "99999999999999999999", "1.5", "ten", "")
-    result = run_command("keys --out earlier_take --channel {number}")
+    result = run_command("keys {out} --channel {number}")
     expect (result.exit_code, result.stdout) == (2, "")
     expect result.stderr.lines()[0].contains("--channel")
-    expect read_file("earlier_take") == "0: FE\n"
   })
 }
 

@@ -1,7 +1,7 @@
 // Runs the command with MIDI files as sources.
 import server/scenarios { CommandResult, read_file, run_command, write_file }
 import ../helpers { file_with, hex, whole_file }
-import ../main { three_tracks, with_tool }
+import ../main { expect_nothing_written, three_tracks, with_tool }
 
 test "a MIDI file is merged with a text source" with scenarios {
   with_tool(() => {
@@ -140,19 +140,17 @@ test "an empty track is reported as damaged" with scenarios {
 }
 
 test "format 2 or a broken file is refused, and nothing is written" with scenarios {
-  with_tool(() => {
+  expect_nothing_written(out => {
     write_file("songs.dat", hex("4D546864 00000006 000200010060 4D54726B 00000000"))
-    expect run_command("songs.dat --out earlier_take") == CommandResult {
+    expect run_command("songs.dat {out}") == CommandResult {
       exit_code: 2,
       stderr: "midimerge: songs.dat: offset 8: format 2 isn't supported, since its tracks are separate songs\n",
     }
 
     write_file("cut.mid", hex("4D546864 00000006 000000010060 4D54726B 00000010 00"))
-    expect run_command("cut.mid --out earlier_take") == CommandResult {
+    expect run_command("cut.mid {out}") == CommandResult {
       exit_code: 2,
       stderr: "midimerge: cut.mid: offset 23: the file is cut short\n",
     }
-
-    expect read_file("earlier_take") == "0: FE\n"
   })
 }
