@@ -1,5 +1,5 @@
 // Runs the whole command on text sources. out_file.tests and end_to_end/ run it too, by subject.
-import server/scenarios { CommandResult, read_file, read_file_bytes, run_command }
+import server/scenarios { CommandResult, read_file, read_file_bytes, run_command, write_file }
 
 pub const keys = "# Two notes\r\n0: 90 3C F8 64\r\n2.5: 3C 00\r\n"
 
@@ -47,6 +47,29 @@ test "the merged stream is saved, and its list is printed" with scenarios {
   })
 }
 
+test "a fine value's row has the whole value only if its coarse one is in force or resent"
+    with scenarios {
+  with_tool(() => {
+    write_file(
+      "a.txt",
+      "0: B0 63 01 62 08 06 40\n10: 26 01\n20: 62 09 06 20\n30: 62 08 26 02\n50: 26 03\n",
+    )
+    write_file("b.txt", "40: B0 63 01 62 08 61 00\n")
+    expect run_command("a.txt b.txt --out merged.txt") == CommandResult {
+      stdout: """
+           time (ms)  source  ch  event
+               0.000  a.txt    1  NRPN 1/8 coarse 64  [selection sent]
+              10.000  a.txt    1  NRPN 1/8 fine 1, making 8193
+              20.000  a.txt    1  NRPN 1/9 coarse 32  [selection sent]
+              30.000  a.txt    1  NRPN 1/8 fine 2  [selection sent]
+              40.000  b.txt    1  NRPN 1/8 decrement
+              50.000  a.txt    1  NRPN 1/8 fine 3, making 8195  [coarse value resent]
+
+        """,
+    }
+  })
+}
+
 test "--raw saves just the bytes" with scenarios {
   with_tool(() => {
     expect run_command("keys --raw -o new").exit_code == 0
@@ -60,6 +83,18 @@ test "damaged MIDI is reported, and the rest is merged" with scenarios {
     expect result.exit_code == 1
     expect result.stderr == "midimerge: no_status: line 1: left out data that has no status byte\n"
     expect read_file("new") == "1: C0 05\n"
+  })
+}
+
+test "messages that arrive a byte at a time are merged, though both sources are damaged"
+    with scenarios {
+  with_tool(() => {
+    write_file("a.txt", "0: 90\r\n2: 3C F8\r\n4: 64\r\n6: 3E # unplugged\r\n")
+    write_file("b.txt", "1: 07 50 B0\n3: 07\n5: 50\n")
+    result = run_command("a.txt b.txt --out new")
+    expect result.exit_code == 1
+    expect read_file("new") == "2: F8\n4: 90 3C 64\n5: B0 07 50\n"
+    expect result.stderr.contains("a.txt: line 4: left out a message that was cut short")
   })
 }
 
@@ -80,5 +115,40 @@ test "it needs a source, and a place that it can write to" with scenarios {
     expect run_command("-o new").exit_code == 2
     expect run_command("keys").exit_code == 2
     expect run_command("keys -o absent/new").exit_code == 3
+  })
+}
+
+test "a merged stream outlasts a forced run that is refused, and can be a source" with scenarios {
+  with_tool(() => {
+    write_file("a.txt", "0: B0 65 00 64 00 06 02\n20: 60 00\n30: 79 00\n40: 06 03\n")
+    write_file("b.txt", "10: B0 62 09 06 10\n")
+    write_file("merged.txt", "")
+    expect run_command("a.txt b.txt --out merged.txt") == CommandResult {
+      stdout: """
+           time (ms)  source  ch  event
+               0.000  a.txt    1  RPN 0/0 (pitch bend range) coarse 2  [selection sent]
+              10.000  b.txt    1  NRPN 127/9 coarse 16  [selection sent]
+              20.000  a.txt    1  RPN 0/0 (pitch bend range) increment  [selection sent]
+              30.000  a.txt    1  reset all controllers
+              40.000  a.txt    1  controller 6 = 3, with no parameter selected  [selection sent]
+
+        """,
+    }
+
+    write_file("back.txt", "5: 90 3C 64\n4.999: 3C 00\n")
+    expect run_command("a.txt back.txt --force --out merged.txt") == CommandResult {
+      exit_code: 2,
+      stderr: "midimerge: back.txt: line 2: the time is earlier than the one before it\n",
+    }
+
+    expect run_command("merged.txt --out new").exit_code == 0
+    expect read_file("new") == """
+      0: B0 65 00 64 00 06 02
+      10: 63 7F 62 09 06 10
+      20: 65 00 64 00 60 00
+      30: 79 00
+      40: 65 7F 64 7F 06 03
+
+      """
   })
 }

@@ -72,6 +72,19 @@ test "--channel sends no selection or bank again that nothing replaced" with sce
   })
 }
 
+test "--channel sends again what another channel of the same source replaced" with scenarios {
+  with_tool(() => {
+    write_file("a.txt", "0: B0 00 02 63 01 62 08 06 10\n10: B9 06 20 C9 05\n20: B0 26 05 C0 07\n")
+    expect run_command("a.txt --channel 3 --out new").exit_code == 0
+    expect read_file("new") == """
+      0: B2 00 02 63 01 62 08 06 10
+      10: 65 7F 64 7F 06 20 00 00 20 00 C2 05
+      20: B2 63 01 62 08 06 10 26 05 00 02 20 00 C2 07
+
+      """
+  })
+}
+
 test "--channel applies to a MIDI file that is written, and to one that is read" with scenarios {
   with_tool(() => {
     write_file("keys.txt", "0: 90 3C 64\n2: 3C 00\n")

@@ -1,4 +1,4 @@
-// Runs the command on SysExes whose F7 is late or missing.
+// Runs the command on SysExes, with and without their F7.
 import server/scenarios { CommandResult, read_file, run_command, write_file }
 import ../main { with_tool }
 
@@ -7,6 +7,33 @@ fn run_on(a: Str, b: Str) -> CommandResult {
   write_file("a.txt", a)
   write_file("b.txt", b)
   run_command("a.txt b.txt --out merged.txt")
+}
+
+test "a clock goes through a SysEx, unless its source's Song Position or reset waits"
+    with scenarios {
+  with_tool(() => {
+    write_file("a.txt", "0: F0 01\n10: F7\n")
+    write_file("b.txt", "1: F2 10 00\n2: F8\n")
+    write_file("c.txt", "3: F8\n4: FF\n5: F8 90 3C 64\n")
+    expect run_command("a.txt b.txt c.txt --out new").exit_code == 0
+    expect read_file("new") == "0: F0 01\n3: F8\n10: F7 F2 10 00 F8 FF F8 90 3C 64\n"
+  })
+}
+
+test "each program change finds its own bank after a General MIDI reset" with scenarios {
+  with_tool(() => {
+    write_file("a.txt", "0: B0 20 02 00 01\n20: C0 05\n30: 06\n")
+    write_file("b.txt", "10: F0 7E 7F 09 01 F7\n40: C0 07\n")
+    expect run_command("a.txt b.txt --out new").exit_code == 0
+    expect read_file("new") == """
+      0: B0 20 02 00 01
+      10: F0 7E 7F 09 01 F7
+      20: B0 20 02 00 01 C0 05
+      30: 06
+      40: B0 00 00 20 00 C0 07
+
+      """
+  })
 }
 
 test "a SysEx lasts until its own F7, however late that comes" with scenarios {
