@@ -1,7 +1,8 @@
 // Random MIDI files, each with the text sources that its tracks stand for. It's written from the
 // standard and README.md, with none of the program's code.
 import random { Rng }
-import ./helpers { chunk }
+import ./helpers { chunk, pick }
+import ./timed_lines
 
 pub data Take { file: List<u8>, tracks: List<Part> }
 
@@ -10,8 +11,6 @@ pub data Part { text: Text, start: Size, end: Size, has_end_of_track: Bool }
 
 // `given` is the MIDI bytes that the event stands for.
 data Event { tick: Int, written: List<Int>, given: List<Int> = [], tempo: Int? = none }
-
-fn pick(edit rng: Rng, choices: [Int]) -> Int { choices[rng.below(choices.size)] }
 
 // It may be padded, up to four bytes.
 fn number(edit rng: Rng, value: Int) -> List<Int> {
@@ -123,12 +122,9 @@ pub fn file_of(texts: [Text]) -> List<u8> {
   var file = chunk("MThd", [0, 1, 0, u8(texts.size), 0x01, 0xF4]), rng = random.new(0)
   for text in texts {
     var bytes = List<Int>(), tick = 0
-    for line in text.lines() {
-      (digits, some(words)) = line.cut(':') else panic("a line has no colon")
-      time = digits.to_int() else panic("a time isn't a number")
-      given = words.words().map(word => word.parse_digits(16) else panic("bad byte"))
-      bytes.extend(number(edit rng, time - tick) + [0xF7, given.size] + given)
-      tick = time
+    for line in timed_lines.parse(text) {
+      bytes.extend(number(edit rng, line.time - tick) + [0xF7, line.bytes.size] + line.bytes)
+      tick = line.time
     }
 
     file.extend(chunk("MTrk", (bytes + [0, 0xFF, 0x2F, 0]).map(byte => u8(byte))))

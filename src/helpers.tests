@@ -1,8 +1,11 @@
 import codec
+import random { Rng }
 import ./midi { Channel }
 import ./midi_file
 import ./outputs
 import ./recording { Recording }
+
+pub fn pick(edit rng: Rng, choices: [Int]) -> Int { choices[rng.below(choices.size)] }
 
 pub fn recording_of(text: Str) -> Recording {
   var reader = recording.Reader.new()

@@ -1,4 +1,5 @@
 // A strict receiver, written from the MIDI standard with none of the program's code.
+import ./timed_lines
 
 // Where receivers differ. `obeys_resets` is about Reset All Controllers and System Reset.
 // `keeps_coarse` is about a selection of the parameter that was selected already.
@@ -98,14 +99,10 @@ pub fn hear(
   bank_resets: [Bool] = [],
 ) -> List<Heard> {
   var receiver = Receiver { habits, bank_resets: Deque.of(bank_resets) }, previous = 0
-  for line in stream.lines() {
-    (digits, some(bytes)) = line.cut(':') else panic("a line has no colon")
-    time = digits.to_int() else panic("a time isn't a number")
-    if time < previous { panic("time went back") }
-    previous = time
-    for word in bytes.words() {
-      receiver.read(time, word.parse_digits(16) else panic("bad byte"))
-    }
+  for line in timed_lines.parse(stream) {
+    if line.time < previous { panic("time went back") }
+    previous = line.time
+    for byte in line.bytes { receiver.read(line.time, byte) }
   }
 
   if receiver.is_mid_message { panic("the stream ends inside a message") }

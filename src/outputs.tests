@@ -4,14 +4,14 @@ import ./midi { Channel }
 import ./model
 import ./players
 import ./stream_text { Milliseconds }
+import ./timed_lines
 
 // The same source, with each of its milliseconds lasting so many microseconds.
 fn stretched(source: Str, microseconds: Int) -> Text {
-  source.lines()
+  timed_lines.parse(source)
     .map(line => {
-      (digits, some(bytes)) = line.cut(':') else panic("a line has no colon")
-      time = digits.to_int() else panic("a time isn't a number")
-      "{Milliseconds.units(time * microseconds).text()}:{bytes}\n"
+      bytes = line.bytes.map(byte => byte.hex(2)).join(" ")
+      "{Milliseconds.units(line.time * microseconds).text()}: {bytes}\n"
     })
     .join("")
 }

@@ -1,5 +1,6 @@
 // Random performances, as the text of one to four sources.
 import random { Rng }
+import ./helpers { pick }
 
 type Kind =
   | selection
@@ -16,8 +17,6 @@ type Kind =
 // A performance draws on only a few of each, so that its sources keep colliding, and so that what
 // is rare in one performance is common in another.
 data Style { kinds: List<Kind>, channels: List<Int>, values: List<Int> }
-
-fn pick(edit rng: Rng, choices: [Int]) -> Int { choices[rng.below(choices.size)] }
 
 fn random_style(edit rng: Rng, has_sysex: Bool) -> Style {
   var kinds: List<Kind> = [:voice]

@@ -2,6 +2,7 @@
 // program's code, and what a receiver of the merged stream got for each.
 import ./midi { Channel }
 import ./model { Habits, Heard }
+import ./timed_lines
 
 // `meant` is what a receiver would have heard from that source alone. With `--channel`, its status
 // is moved, but it still means what it did on the channel that it came on.
@@ -14,14 +15,7 @@ fn holds_clocks(event: Due) -> Bool { event.meant.bytes[0] is 0xF2 | 0xF3 | 0xFA
 // The source as it would be if each SysEx that lacks its F7 had one straight after its last data
 // byte, or after its F0 if it has no data.
 pub fn with_every_f7(source: Str) -> Text {
-  var arrivals = List<(Str, Int)>()
-  for line in source.lines() {
-    (time, some(bytes)) = line.cut(':') else panic("a line has no colon")
-    for word in bytes.words() {
-      arrivals.push((time, word.parse_digits(16) else panic("bad byte")))
-    }
-  }
-
+  arrivals = timed_lines.parse(source).flat_map(line => line.bytes.map(byte => (line.time, byte)))
   var text = "", status = 0
   for at, (time, byte) in arrivals {
     text.add("{time}: {byte.hex(2)}\n")
