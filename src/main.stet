@@ -2,8 +2,9 @@ import cli
 import file_changes { Snapshot }
 import io
 import printf
+import ./failure { Failure }
 import ./midi_file
-import ./out_file { NotEmpty }
+import ./out_file { OutFile }
 import ./outputs
 import ./recording { BadLine, Recording }
 import ./refusal { Refusal }
@@ -29,8 +30,6 @@ type Sources = List<cli.File> where it.size > 0
 // People count channels from 1, and a status byte counts them from 0.
 type ChannelNumber = Int where 1 <= it <= 16
 
-type Failure = bad_input(LogLine) | write_failed(LogLine)
-
 // `position` is the file's among the sources, so one that is named twice counts as two. `track`
 // counts from 1, and is none unless the file has several.
 data Origin { file: cli.File, position: Size, track: Int? }
@@ -50,15 +49,9 @@ claim never uses io.save_or_print except [run]
 claim never uses io.save_new except [run]
 claim never uses Snapshot.replace_if_unchanged except [run]
 
-spec fn is_checked(source: cli.File, out: cli.File) -> Bool {
-  any io.is_same_file(first, second) returned is_same {
-    not is_same and first == source.path() and second == out.path()
-  }
-}
-
 spec fn may_write(path: Path, options: Options) -> Bool {
   path == options.out.path()
-    and (every source in options.sources { is_checked(source, options.out) })
+    and (every source in options.sources { out_file.is_checked(source, options.out) })
     and (options.force or out_file.has_nothing_to_lose(path))
 }
 
@@ -111,44 +104,6 @@ fn output_format(options: Options) -> Format {
   :midi_file
 }
 
-fn is_out(path: Path, out: cli.File) -> Bool {
-  io.is_same_file(path, out.path()) catch e { fail Failure.write_failed("can't check --out: {e}") }
-}
-
-fn refuse_to_overwrite(source: cli.File, out: cli.File) {
-  if is_out(source.path(), out) {
-    fail Failure.bad_input("{source}: a source can't also be --out")
-  }
-}
-
-fn refuse_to_replace(out: cli.File) {
-  out_file.refuse_to_replace(out.path()) catch e {
-    match e {
-      NotEmpty(_) => fail needs_force(out)
-      io.Error(cause) => fail Failure.write_failed("can't check --out: {cause}")
-    }
-  }
-}
-
-fn needs_force(out: cli.File) -> Failure {
-  :bad_input("{out}: the file isn't empty, so only --force replaces it")
-}
-
-fn write_stream(stream: [u8], out: cli.File, force: Bool) {
-  {
-    if force {
-      io.save_or_print(out.path(), add => add(stream))
-    } else {
-      out_file.write(out.path(), stream)
-    }
-  } catch e {
-    match e {
-      NotEmpty(_) => fail needs_force(out)
-      io.Error(cause) => fail Failure.write_failed("can't write the merged stream: {cause}")
-    }
-  }
-}
-
 // Returns true if there was any damage.
 fn report_damage(origins: [Origin], recordings: [Recording]) -> Bool {
   for at, origin in origins {
@@ -184,9 +139,9 @@ fn run(options: Options) -> u8 {
 
   format = output_format(options)
   (origins, recordings) = read_sources(options.sources)
-  for source in options.sources { refuse_to_overwrite(source, options.out) }
-  if not options.force { refuse_to_replace(options.out) }
-  is_stdout_taken = is_out(out_file.stdout(), options.out)
+  out = OutFile { file: options.out, force: options.force }
+  out.check(options.sources)
+  is_stdout_taken = out.is_stdout()
   is_damaged = report_damage(origins, recordings)
 
   names =
@@ -197,7 +152,7 @@ fn run(options: Options) -> u8 {
     fail Failure.bad_input("{options.out}: {too_long.message()}")
   }
 
-  write_stream(merged.stream, options.out, options.force)
+  out.write(merged.stream)
   print_list(merged.list, is_stdout_taken)
   if is_damaged { 1 } else { 0 }
 }
