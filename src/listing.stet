@@ -107,17 +107,17 @@ fn describe_message(message: Message, turn: Turn) -> Text? {
 
 // A selection has no row of its own, since each value's row names its parameter.
 fn describe_control(control: Control, turn: Turn) -> Text? {
-  selection = turn.selection else panic("a control change's turn has a selection")
+  setting = turn.setting else panic("a control change's turn has a setting")
   plain = "controller {control.number} = {control.value}"
   match parameters.role(control.number) {
     :select_msb(_) | :select_lsb(_) => none
     :reset => "reset all controllers"
     :unrelated => plain
-    :change(_) if selection.parameter() == parameters.no_parameter =>
+    :change(_) if setting.parameter == parameters.no_parameter =>
       "{plain}, with no parameter selected"
-    :change(change) => parameter_text(selection.parameter()) + match change {
+    :change(change) => parameter_text(setting.parameter) + match change {
       :coarse => " coarse {control.value}"
-      :fine => if (selection.coarse else resent_coarse(turn)) is some(coarse) {
+      :fine => if (setting.coarse else resent_coarse(turn)) is some(coarse) {
         " fine {control.value}, making {fourteen_bits(coarse, control.value)}"
       } else {
         " fine {control.value}"

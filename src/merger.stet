@@ -3,7 +3,7 @@
 import ./gate { Arrival }
 import ./midi { Channel, Event }
 import ./order { framing_after, framing_when, same_order }
-import ./parameters { Selection }
+import ./parameters { Setting }
 import ./receiver { Sent, View }
 import ./recording { Recording, Timed }
 import ./router { Router }
@@ -12,14 +12,14 @@ import ./stream_text { Milliseconds }
 import ./timeline { Timeline }
 
 // What went out for one source's event. `time` is after the arrival if it waited for a SysEx.
-// `onto` is the channel that it was moved to, if any. `selection` is the source's own, after a
+// `onto` is the channel that it was moved to, if any. `setting` is the source's own, after a
 // control change.
 pub type Turn {
   pub readonly time: Milliseconds,
   pub readonly arrival: Arrival,
   pub readonly onto: Channel?,
   pub readonly events: List<Event>,
-  pub readonly selection: Selection?,
+  pub readonly setting: Setting?,
 }
   claim @time >= @arrival.time
   claim router.passes_on(router.moved(@arrival.event, @onto), @events)
@@ -146,8 +146,8 @@ pub fn Merger.next(edit self) -> Turn? {
 
   arrival = try @timeline.next()
   events = @routes.route(arrival.source, arrival.event)
-  selection = @routes.selection_for(arrival.source, arrival.event)
-  Turn { time: @timeline.time, arrival, onto: @routes.onto, events, selection }
+  setting = @routes.setting_for(arrival.source, arrival.event)
+  Turn { time: @timeline.time, arrival, onto: @routes.onto, events, setting }
 }
 
 spec fn events_in(timed: [Timed]) -> [Event] { timed.map(each => each.event) }

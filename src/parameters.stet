@@ -31,29 +31,20 @@ pub table role(controller: Data) -> Role {
   else => :unrelated
 }
 
-// What one source has selected. `coarse` is the value that its next fine value would complete.
-pub type Selection {
-  kind: Kind = :rpn,
-  rpn: Number = Number {},
-  nrpn: Number = Number {},
-  pub readonly coarse: Data? = none,
-}
+// What one source has selected.
+type Selection { kind: Kind = :rpn, rpn: Number = Number {}, nrpn: Number = Number {} }
 
-pub fn Selection.parameter(self) -> Parameter {
+fn Selection.parameter(self) -> Parameter {
   Parameter { kind: @kind, number: if @kind is :rpn { @rpn } else { @nrpn } }
 }
 
 fn Selection.follow(edit self, control: Control) {
-  before = @parameter()
   match role(control.number) {
     :select_msb(kind) => @select(kind).msb = control.value
     :select_lsb(kind) => @select(kind).lsb = control.value
-    :change(change) => @coarse = coarse_after(@coarse, change, control.value)
     :reset => self = Selection {}
-    :unrelated => {}
+    :change(_) | :unrelated => {}
   }
-
-  if @parameter() != before { @coarse = none }
 }
 
 fn Selection.select(edit self, kind: Kind) -> edit Number {
@@ -61,47 +52,47 @@ fn Selection.select(edit self, kind: Kind) -> edit Number {
   if kind is :rpn { @rpn } else { @nrpn }
 }
 
-// After a step up or down, sending the coarse value again would undo the step.
-fn coarse_after(coarse: Data?, change: Change, value: Data) -> Data? {
-  match change {
-    :coarse => value
-    :fine => coarse
-    :increment | :decrement => none
-  }
+// The coarse values of one source, or of the merged stream. A fine value would now complete
+// `since_selection`, which a new selection ends. `by_parameter` has each parameter's last one,
+// whatever has been selected since.
+type CoarseValues { since_selection: Data? = none, by_parameter: Map<Parameter, Data> = Map() }
+  claim not @by_parameter.has(no_parameter)
+
+fn CoarseValues.last_for(self, parameter: Parameter) -> Data? {
+  claim @last_for_target(parameter.target()) == widened(result)
+
+  @by_parameter.get(parameter)
 }
 
-// Each parameter's last coarse value, unless it has been stepped since.
-type Kept { coarse: Map<Parameter, Data> = Map() }
-  claim not @coarse.has(no_parameter)
-
-fn Kept.of(self, parameter: Parameter) -> Data? {
-  claim @of_target(parameter.target()) == widened(result)
-
-  @coarse.get(parameter)
-}
-
-fn Kept.follow(edit self, parameter: Parameter, control: Control) {
+fn CoarseValues.follow(edit self, parameter: Parameter, control: Control) {
   claim every watched: Target {
     is_reached = watched == parameter.target() and watched != Target {}
-    @of_target(watched) == match control.number {
+    @last_for_target(watched) == match control.number {
       6 if is_reached => some(Int(control.value))
       96 | 97 if is_reached => none
-      else => (old self).of_target(watched)
+      else => (old self).last_for_target(watched)
     }
   }
 
-  if parameter == no_parameter { return }
   match role(control.number) {
-    :change(:coarse) => @coarse[parameter] = control.value
-    :change(:increment | :decrement) => _ = @coarse.swap_remove(parameter)
+    :change(:coarse) => {
+      @since_selection = control.value
+      if parameter != no_parameter { @by_parameter[parameter] = control.value }
+    }
+
+    // After a step up or down, sending the coarse value again would undo the step.
+    :change(:increment | :decrement) => {
+      @since_selection = none
+      _ = @by_parameter.swap_remove(parameter)
+    }
     else => {}
   }
 }
 
 // What one source has selected and set.
-pub type Input { pub readonly selection: Selection = Selection {}, kept: Kept = Kept {} }
-  claim if @selection.coarse is not none and @selection.parameter() != no_parameter {
-    @kept.of(@selection.parameter()) == @selection.coarse
+pub type Input { selection: Selection = Selection {}, coarse: CoarseValues = CoarseValues {} }
+  claim if @coarse.since_selection is not none and @selection.parameter() != no_parameter {
+    @coarse.last_for(@selection.parameter()) == @coarse.since_selection
   }
 
 pub fn Input.new() -> Input {
@@ -117,12 +108,22 @@ pub fn Input.follow(edit self, control: Control) {
     alone(self, watched) == hear_as_meant(alone(old self, watched), control)
   }
 
+  before = @selection.parameter()
   @selection.follow(control)
-  @kept.follow(@selection.parameter(), control)
+  parameter = @selection.parameter()
+  if parameter != before or role(control.number) is :reset { @coarse.since_selection = none }
+  @coarse.follow(parameter, control)
 }
 
-// What the merged stream's receiver is known to hold. A field is none if that isn't known.
-pub type Output { parameter: Parameter? = no_parameter, coarse: Data? = none, kept: Kept = Kept {} }
+// The parameter that a source has selected, and any coarse value that it has given since.
+pub data Setting { parameter: Parameter, coarse: Data? }
+
+pub fn Input.setting(self) -> Setting {
+  Setting { parameter: @selection.parameter(), coarse: @coarse.since_selection }
+}
+
+// What the merged stream's receiver is known to hold. What isn't known is none.
+pub type Output { parameter: Parameter? = no_parameter, coarse: CoarseValues = CoarseValues {} }
 
 pub fn Output.new() -> Output {
   claim every obeys_reset: Bool {
@@ -141,12 +142,12 @@ pub fn Output.doubt(edit self) {
   }
 
   if @parameter != no_parameter { @parameter = none }
-  @coarse = none
+  @coarse.since_selection = none
 }
 
 // Returns what to send for a control change from the source whose input is `own`.
 pub fn Output.forward(edit self, edit own: Input, control: Control) -> List<Control> {
-  spec chosen = selected(old own.selection)
+  spec chosen = selected(old own)
   spec kept = alone(old own, target(chosen)).kept
 
   // `own` follows a receiver that hears only this source, and `self` stays true of the real one.
@@ -218,12 +219,10 @@ pub fn Output.forward(edit self, edit own: Input, control: Control) -> List<Cont
       if change is :fine and @lost_coarse(own) is some(value) {
         resent = Control { number: 6, value }
         sent.push(resent)
-        @coarse = value
-        @kept.follow(parameter, resent)
+        @coarse.follow(parameter, resent)
       }
 
-      @coarse = coarse_after(@coarse, change, control.value)
-      @kept.follow(parameter, control)
+      @coarse.follow(parameter, control)
     }
     :reset => @doubt()
     :unrelated => {}
@@ -233,21 +232,26 @@ pub fn Output.forward(edit self, edit own: Input, control: Control) -> List<Cont
   sent
 }
 
-// The source's coarse value, if its fine value needs that sent again. Once the source has changed
-// its selection, that's only so if another has changed the parameter.
+// The source's coarse value, if its fine value needs that sent again.
 fn Output.lost_coarse(self, own: Input) -> Data? {
-  spec chosen = selected(own.selection)
-  spec kept = own.kept.of_target(target(chosen))
+  spec chosen = selected(own)
+  spec kept = own.coarse.last_for_target(target(chosen))
   claim if result is some(value) {
     (chosen.coarse else kept) == Int(value) and (kept else chosen.coarse) == Int(value)
   } else {
-    (chosen.coarse is none or chosen.coarse == widened(@coarse))
-      and (kept is none or kept == @kept.of_target(target(chosen)))
+    (chosen.coarse is none or chosen.coarse == widened(@coarse.since_selection))
+      and (kept is none or kept == @coarse.last_for_target(target(chosen)))
   }
 
+  // Another source has changed or stepped the parameter.
   parameter = own.selection.parameter()
-  if own.kept.of(parameter) is some(value) and @kept.of(parameter) != value { return value }
-  if own.selection.coarse == @coarse { none } else { own.selection.coarse }
+  if own.coarse.last_for(parameter) is some(last) and @coarse.last_for(parameter) != last {
+    return last
+  }
+
+  // The source is still in the middle of a value, and the receiver may no longer be.
+  begun = try own.coarse.since_selection
+  if @coarse.since_selection != begun { begun } else { none }
 }
 
 // Both halves are sent even if one is unchanged, since some receivers need the pair.
@@ -264,25 +268,29 @@ fn Output.select(edit self, parameter: Parameter, edit sent: List<Control>) {
   })
 
   @parameter = parameter
-  @coarse = none
+  @coarse.since_selection = none
 }
 
 // The receiver that this source would have, if it had one to itself.
 pub spec fn alone(own: Input, watched: Target) -> Receiver {
-  Receiver { ..selected(own.selection), watched, kept: own.kept.of_target(watched) }
+  Receiver { ..selected(own), watched, kept: own.coarse.last_for_target(watched) }
 }
 
 // The same, with no parameter watched.
-pub spec fn selected(own: Selection) -> Receiver {
+spec fn selected(own: Input) -> Receiver {
   Receiver {
     obeys_reset: true,
-    is_nrpn: own.kind is :nrpn,
-    rpn_msb: own.rpn.msb,
-    rpn_lsb: own.rpn.lsb,
-    nrpn_msb: own.nrpn.msb,
-    nrpn_lsb: own.nrpn.lsb,
-    coarse: widened(own.coarse),
+    is_nrpn: own.selection.kind is :nrpn,
+    rpn_msb: own.selection.rpn.msb,
+    rpn_lsb: own.selection.rpn.lsb,
+    nrpn_msb: own.selection.nrpn.msb,
+    nrpn_lsb: own.selection.nrpn.lsb,
+    coarse: widened(own.coarse.since_selection),
   }
+}
+
+pub spec fn Setting.is_held_by(self, holder: Receiver) -> Bool {
+  @parameter.target() == target(holder) and widened(@coarse) == holder.coarse
 }
 
 pub spec fn is_true_of(output: Output, real: Receiver) -> Bool {
@@ -293,17 +301,21 @@ pub spec fn is_true_of(output: Output, real: Receiver) -> Bool {
   }
 
   has_parameter
-    and real.kept == output.kept.of_target(real.watched)
-    and (if output.coarse is some(value) { real.coarse == Int(value) } else { true })
+    and real.kept == output.coarse.last_for_target(real.watched)
+    and (if output.coarse.since_selection is some(value) {
+      real.coarse == Int(value)
+    } else {
+      true
+    })
 }
 
-spec fn Kept.of_target(self, watched: Target) -> Int? {
+spec fn CoarseValues.last_for_target(self, watched: Target) -> Int? {
   opaque
 
   claim if watched == Target {} { result is none }
 
   number = Number { msb: try Data.of(watched.msb), lsb: try Data.of(watched.lsb) }
-  Int(try @coarse.get(Parameter { kind: if watched.is_nrpn { :nrpn } else { :rpn }, number }))
+  Int(try @by_parameter.get(Parameter { kind: if watched.is_nrpn { :nrpn } else { :rpn }, number }))
 }
 
 spec fn Parameter.target(self) -> Target {

@@ -9,7 +9,7 @@ part proofs/router
 
 import ./banks { Bank }
 import ./midi { Channel, Control, Event, Message }
-import ./parameters { Selection }
+import ./parameters { Setting }
 import ./receiver {
   Habits, Sent, State, View, control_on, hear_events, hear_meant, is_bank_select, is_program_on,
   is_selection, is_value, meant, real, target, with_bank_reset,
@@ -192,18 +192,18 @@ fn Source.offer(edit self, choice: Choice) {
   @counted = proof_only(@counted + [choice.event()])
 }
 
-// Returns the source's selection on the event's channel, if the event is a control change.
-pub fn Router.selection_for(self, source: Size, event: Event) -> Selection? {
+// Returns the source's setting on the event's channel, if the event is a control change.
+pub fn Router.setting_for(self, source: Size, event: Event) -> Setting? {
   claim every channel in 0..16 {
     if control_on(channel, event) is not none {
-      result is some(selection)
-        and parameters.selected(selection) == meant(View {}, channel, @counted(source)).parameters
+      result is some(setting)
+        and setting.is_held_by(meant(View {}, channel, @counted(source)).parameters)
     }
   }
 
   :message(message) = event else return none
   if message.control() is none { return none }
-  @sources[source].channels[message.channel()].parameters.selection
+  @sources[source].channels[message.channel()].parameters.setting()
 }
 
 fn forward(
