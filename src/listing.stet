@@ -64,16 +64,9 @@ fn remarks(turn: Turn) -> Text {
     said.push("waited {time_text(turn.time - turn.arrival.time)} ms")
   }
 
-  // An event that has a row goes out last in its turn.
-  for event in turn.events[..turn.events.size - 1] {
-    :message(added) = event else panic("only control changes are added")
-    said.push_unique(match parameters.role(added.first) {
-      :select_msb(_) | :select_lsb(_) => "selection sent"
-      :change(_) => "coarse value resent"
-      :reset | :unrelated => "bank resent"
-    })
-  }
-
+  if turn.added.selection { said.push("selection sent") }
+  if turn.added.coarse is not none { said.push("coarse value resent") }
+  if turn.added.bank { said.push("bank resent") }
   if said.is_empty() { "" } else { "  [{said.join(", ")}]" }
 }
 
@@ -117,7 +110,7 @@ fn describe_control(control: Control, turn: Turn) -> Text? {
       "{plain}, with no parameter selected"
     :change(change) => parameter_text(setting.parameter) + match change {
       :coarse => " coarse {control.value}"
-      :fine => if (setting.coarse else resent_coarse(turn)) is some(coarse) {
+      :fine => if (setting.coarse else turn.added.coarse) is some(coarse) {
         " fine {control.value}, making {fourteen_bits(coarse, control.value)}"
       } else {
         " fine {control.value}"
@@ -126,11 +119,6 @@ fn describe_control(control: Control, turn: Turn) -> Text? {
       :decrement => " decrement"
     }
   }
-}
-
-fn resent_coarse(turn: Turn) -> Data? {
-  [.., :message(added), _] = turn.events else return none
-  if parameters.role(added.first) is :change(:coarse) { added.second } else { none }
 }
 
 const rpn_names: List<Text> = [

@@ -6,7 +6,7 @@ import ./order { framing_after, framing_when, same_order }
 import ./parameters { Setting }
 import ./receiver { Sent, View }
 import ./recording { Recording, Timed }
-import ./router { Router }
+import ./router { Added, Routed, Router }
 import ./sharing { has_own_bank, has_own_parameter, takes_up }
 import ./stream_text { Milliseconds }
 import ./timeline { Timeline }
@@ -19,6 +19,7 @@ pub type Turn {
   pub readonly arrival: Arrival,
   pub readonly onto: Channel?,
   pub readonly events: List<Event>,
+  pub readonly added: Added,
   pub readonly setting: Setting?,
 }
   claim @time >= @arrival.time
@@ -145,9 +146,9 @@ pub fn Merger.next(edit self) -> Turn? {
   }
 
   arrival = try @timeline.next()
-  events = @routes.route(arrival.source, arrival.event)
+  Routed { events, added } = @routes.route(arrival.source, arrival.event)
   setting = @routes.setting_for(arrival.source, arrival.event)
-  Turn { time: @timeline.time, arrival, onto: @routes.onto, events, setting }
+  Turn { time: @timeline.time, arrival, onto: @routes.onto, events, added, setting }
 }
 
 spec fn events_in(timed: [Timed]) -> [Event] { timed.map(each => each.event) }

@@ -145,8 +145,15 @@ pub fn Output.doubt(edit self) {
   @coarse.since_selection = none
 }
 
+// What to send for a control change, and what of that goes ahead of a value.
+pub data Forwarded {
+  controls: List<Control> = [],
+  adds_selection: Bool = false,
+  resent_coarse: Data? = none,
+}
+
 // Returns what to send for a control change from the source whose input is `own`.
-pub fn Output.forward(edit self, edit own: Input, control: Control) -> List<Control> {
+pub fn Output.forward(edit self, edit own: Input, control: Control) -> Forwarded {
   spec chosen = selected(old own)
   spec kept = alone(old own, target(chosen)).kept
 
@@ -156,25 +163,27 @@ pub fn Output.forward(edit self, edit own: Input, control: Control) -> List<Cont
   }
 
   claim every real: Receiver {
-    if is_true_of(old self, real) { is_true_of(self, hear_all(real, result)) }
+    if is_true_of(old self, real) { is_true_of(self, hear_all(real, result.controls)) }
   }
 
   // Anything but a selection is passed on, and a value goes last.
-  claim if is_value(control) { result.last() == control }
-  claim if not is_value(control) and not is_selection(control) { result == [control] }
+  claim if is_value(control) { result.controls.last() == control }
+  claim if not is_value(control) and not is_selection(control) { result.controls == [control] }
   claim if is_selection(control) {
-    every sent in result { is_selection(sent) }
+    every sent in result.controls { is_selection(sent) }
   }
 
   claim if is_value(control) {
-    every sent in result { is_selection(sent) or is_value(sent) }
+    every sent in result.controls { is_selection(sent) or is_value(sent) }
   }
 
   // Every value that is sent reaches the parameter that this source selected.
   claim every real: Receiver {
     if is_true_of(old self, real) {
-      every at, sent in result {
-        if is_value(sent) { target(hear_all(real, result[..at])) == target(chosen) }
+      every at, sent in result.controls {
+        if is_value(sent) {
+          target(hear_all(real, result.controls[..at])) == target(chosen)
+        }
       }
     }
   }
@@ -182,43 +191,44 @@ pub fn Output.forward(edit self, edit own: Input, control: Control) -> List<Cont
   // A fine value completes this source's coarse value.
   claim every real: Receiver {
     if is_true_of(old self, real) and control.number == 38 and chosen.coarse is not none {
-      hear_all(real, result).coarse == chosen.coarse
+      hear_all(real, result.controls).coarse == chosen.coarse
     }
   }
 
   // Its parameter also has this source's last coarse value, whatever was selected since.
   claim every real: Receiver {
     if is_true_of(old self, real) and control.number == 38 and real.watched == target(chosen) {
-      kept is none or hear_all(real, result).kept == kept
+      kept is none or hear_all(real, result.controls).kept == kept
     }
   }
 
   // No value is made up or doubled, apart from that coarse one.
-  claim every at, sent in result {
-    if is_value(sent) and (at < result.size - 1 or sent != control) {
+  claim every at, sent in result.controls {
+    if is_value(sent) and (at < result.controls.size - 1 or sent != control) {
       control.number == 38 and sent.number == 6 and (chosen.coarse else kept) == Int(sent.value)
     }
   }
 
   // A selection that is known to be in force isn't sent again.
   claim if old @parameter == own.selection.parameter() {
-    every sent in result { not is_selection(sent) }
+    every sent in result.controls { not is_selection(sent) }
   }
 
   own.follow(control)
   parameter = own.selection.parameter()
-  var sent = List<Control>()
+  var forwarded = Forwarded {}
   match role(control.number) {
     :select_msb(_) | :select_lsb(_) => {
       // No value follows a deselection, so it can't wait for one.
-      if parameter == no_parameter { @select(no_parameter, edit sent) }
-      return sent
+      if parameter == no_parameter { _ = @select(no_parameter, edit forwarded.controls) }
+      return forwarded
     }
     :change(change) => {
-      @select(parameter, edit sent)
+      forwarded.adds_selection = @select(parameter, edit forwarded.controls)
       if change is :fine and @lost_coarse(own) is some(value) {
         resent = Control { number: 6, value }
-        sent.push(resent)
+        forwarded.controls.push(resent)
+        forwarded.resent_coarse = value
         @coarse.follow(parameter, resent)
       }
 
@@ -228,8 +238,8 @@ pub fn Output.forward(edit self, edit own: Input, control: Control) -> List<Cont
     :unrelated => {}
   }
 
-  sent.push(control)
-  sent
+  forwarded.controls.push(control)
+  forwarded
 }
 
 // The source's coarse value, if its fine value needs that sent again.
@@ -254,9 +264,10 @@ fn Output.lost_coarse(self, own: Input) -> Data? {
   if @coarse.since_selection != begun { begun } else { none }
 }
 
-// Both halves are sent even if one is unchanged, since some receivers need the pair.
-fn Output.select(edit self, parameter: Parameter, edit sent: List<Control>) {
-  if @parameter == parameter { return }
+// Returns false if the parameter was selected already. Otherwise both halves are sent, even if one
+// is unchanged, since some receivers need the pair.
+fn Output.select(edit self, parameter: Parameter, edit sent: List<Control>) -> Bool {
+  if @parameter == parameter { return false }
   sent.push(Control {
     number: if parameter.kind is :rpn { 101 } else { 99 },
     value: parameter.number.msb,
@@ -269,6 +280,7 @@ fn Output.select(edit self, parameter: Parameter, edit sent: List<Control>) {
 
   @parameter = parameter
   @coarse.since_selection = none
+  true
 }
 
 // The receiver that this source would have, if it had one to itself.

@@ -8,7 +8,7 @@
 part proofs/router
 
 import ./banks { Bank }
-import ./midi { Channel, Control, Event, Message }
+import ./midi { Channel, Control, Data, Event, Message }
 import ./parameters { Setting }
 import ./receiver {
   Habits, Sent, State, View, control_on, hear_events, hear_meant, is_bank_select, is_program_on,
@@ -82,6 +82,12 @@ type OutputChannel {
   banks: banks.Output = banks.Output.new(),
 }
 
+// What was put ahead of a value or a program change, to keep its meaning.
+pub data Added { selection: Bool = false, coarse: Data? = none, bank: Bool = false }
+
+// All that goes out for one event.
+pub data Routed { events: List<Event>, added: Added = Added {} }
+
 // Every channel message goes out on `onto`, if that is given. Sources with the same number in
 // `files` are tracks of one file. `stream` is all that `route` has returned.
 pub type Router {
@@ -125,8 +131,8 @@ pub fn Router.new(files: [Size], onto: Channel?) -> Router {
 
 // Returns the events that give a source's event its own meaning in the merged stream. Call it in
 // the order that events go out, which isn't always the order that they arrive in.
-pub fn Router.route(edit self, source: Size, event: Event) -> List<Event> {
-  claim passes_on(moved(event, @onto), result)
+pub fn Router.route(edit self, source: Size, event: Event) -> Routed {
+  claim passes_on(moved(event, @onto), result.events)
 
   // On every channel of every receiver, whatever was sent before and by whichever source, the event
   // means what it would if the receiver had heard only what counts as this source's, on the channel
@@ -136,14 +142,14 @@ pub fn Router.route(edit self, source: Size, event: Event) -> List<Event> {
       keeps_meaning(
         channel,
         moved(event, @onto),
-        result,
+        result.events,
         real(habits, channel, source, old @stream),
         meant(habits.view(), came_on(event), (old self).counted(source)),
       )
     }
   }
 
-  claim @stream == old @stream + [Sent { source, events: result }]
+  claim @stream == old @stream + [Sent { source, events: result.events }]
   claim @source_count() == (old self).source_count() and @onto == old @onto and @files == old @files
   claim every each in 0..@source_count() {
     @played(each) == (old self).played(each) + if each == source { [event] } else { [] }
@@ -156,13 +162,13 @@ pub fn Router.route(edit self, source: Size, event: Event) -> List<Event> {
   }
 
   edit own = @sources[source]
-  sent = forward(edit @outputs, source, edit own.channels, event, @onto)
+  routed = forward(edit @outputs, source, edit own.channels, event, @onto)
   own.chosen.follow(event)
   own.played = proof_only(own.played + [event])
   own.counted = proof_only(own.counted + [event])
-  @stream = proof_only(@stream + [Sent { source, events: sent }])
+  @stream = proof_only(@stream + [Sent { source, events: routed.events }])
   if choice_in(event) is some(choice) { share(edit @sources, @files, @files[source], choice) }
-  sent
+  routed
 }
 
 // Offers a choice to each track of the file that it was made in.
@@ -212,8 +218,8 @@ fn forward(
   edit own: [SourceChannel; 16],
   event: Event,
   onto: Channel?,
-) -> List<Event> {
-  claim passes_on(moved(event, onto), result)
+) -> Routed {
+  claim passes_on(moved(event, onto), result.events)
   claim every channel in 0..16 {
     every view: View {
       own[channel].alone(view) == hear_meant((old own)[channel].alone(view), channel, event)
@@ -224,7 +230,7 @@ fn forward(
     every before: State {
       every player: Size {
         if (old outputs)[channel].is_true_of(player, before) {
-          after = hear_events(before, channel, result)
+          after = hear_events(before, channel, result.events)
           outputs[channel].is_true_of(player, after)
             and (event is not :sysex_end
               or player == source
@@ -240,7 +246,7 @@ fn forward(
         keeps_meaning(
           channel,
           moved(event, onto),
-          result,
+          result.events,
           before,
           (old own)[came_on(event)].alone(before.view()),
         )
@@ -269,7 +275,7 @@ fn forward(
     :sysex_start | :sysex_data(_) => {}
   }
 
-  [event]
+  Routed { events: [event] }
 }
 
 fn OutputChannel.forward(
@@ -277,10 +283,10 @@ fn OutputChannel.forward(
   source: Size,
   edit own: SourceChannel,
   message: Message,
-) -> List<Event> {
+) -> Routed {
   require midi.can_run(message.status)
   spec on = Int(message.status) % 16
-  claim passes_on(:message(message), result)
+  claim passes_on(:message(message), result.events)
   claim every view: View {
     own.alone(view) == hear_meant((old own).alone(view), on, :message(message))
   }
@@ -288,31 +294,37 @@ fn OutputChannel.forward(
   claim every before: State {
     every player: Size {
       if (old self).is_true_of(player, before) {
-        @is_true_of(player, hear_events(before, on, result))
+        @is_true_of(player, hear_events(before, on, result.events))
       }
     }
   }
 
   claim every before: State {
     if (old self).is_true_of(source, before) {
-      keeps_meaning(on, :message(message), result, before, (old own).alone(before.view()))
+      keeps_meaning(on, :message(message), result.events, before, (old own).alone(before.view()))
     }
   }
 
   claim every other in 0..16 {
     every before: State {
-      if other != on { hear_events(before, other, result) == before }
+      if other != on { hear_events(before, other, result.events) == before }
     }
   }
 
   channel = message.channel()
   if message.is_program_change() {
-    return events_on(channel, @banks.restore(source, own.bank)) + [Event.message(message)]
+    bank = events_on(channel, @banks.restore(source, own.bank))
+    added = Added { bank: not bank.is_empty() }
+    return Routed { events: bank + [Event.message(message)], added }
   }
 
-  control = message.control() else return [Event.message(message)]
+  control = message.control() else return Routed { events: [Event.message(message)] }
   @banks.follow(edit own.bank, control)
-  events_on(channel, @parameters.forward(edit own.parameters, control))
+  forwarded = @parameters.forward(edit own.parameters, control)
+  Routed {
+    events: events_on(channel, forwarded.controls),
+    added: Added { selection: forwarded.adds_selection, coarse: forwarded.resent_coarse },
+  }
 }
 
 fn events_on(channel: Channel, controls: [Control]) -> List<Event> {
