@@ -7,7 +7,8 @@ import ./parameters { Setting }
 import ./receiver { Sent, View }
 import ./recording { Recording, Timed }
 import ./router { Added, Routed, Router }
-import ./sharing { has_own_bank, has_own_parameter, takes_up }
+import ./routing_spec { came_on, keeps_meaning, moved, passes_on }
+import ./sharing_spec { has_own_bank, has_own_parameter, takes_up }
 import ./stream_text { Milliseconds }
 import ./timeline { Timeline }
 
@@ -23,7 +24,7 @@ pub type Turn {
   pub readonly setting: Setting?,
 }
   claim @time >= @arrival.time
-  claim router.passes_on(router.moved(@arrival.event, @onto), @events)
+  claim passes_on(moved(@arrival.event, @onto), @events)
 
 pub type Merger { pub readonly timeline: Timeline, routes: Router }
   // The router has been given just what has gone out, each event under its own source.
@@ -31,7 +32,7 @@ pub type Merger { pub readonly timeline: Timeline, routes: Router }
   claim every source, sent in @timeline.sent { @routes.played(source) == events_in(sent) }
   // A source that has its file to itself, as a text source does, takes up nothing.
   claim every source, sent in @timeline.sent {
-    if sharing.is_alone(source, @routes.files) { @routes.counted(source) == events_in(sent) }
+    if sharing_spec.is_alone(source, @routes.files) { @routes.counted(source) == events_in(sent) }
   }
 
 // What went out in each turn so far.
@@ -109,14 +110,14 @@ pub fn Merger.next(edit self) -> Turn? {
   claim if result is some(turn) {
     every channel in 0..16 {
       every habits: receiver.Habits {
-        router.keeps_meaning(
+        keeps_meaning(
           channel,
-          router.moved(turn.arrival.event, @onto()),
+          moved(turn.arrival.event, @onto()),
           turn.events,
           receiver.real(habits, channel, turn.arrival.source, (old self).stream()),
           receiver.meant(
             habits.view(),
-            router.came_on(turn.arrival.event),
+            came_on(turn.arrival.event),
             (old self).counted(turn.arrival.source),
           ),
         )
