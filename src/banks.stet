@@ -22,6 +22,10 @@ pub fn selects_bank(control: Control) -> Bool {
 }
 
 pub fn Bank.follow(edit self, control: Control) {
+  claim every clears_lsb: Bool {
+    alone(self, clears_lsb) == hear_bank(alone(old self, clears_lsb), control)
+  }
+
   if control.number == select_msb {
     self = Bank { ..self, msb: control.value, is_msb_last: true }
   } else if control.number == select_lsb {
@@ -100,20 +104,14 @@ pub fn Output.follow_sysex(edit self, sender: Size) {
   @cleared_lsb.follow_sysex(sender)
 }
 
-// Notes a control change that is going out, from the source whose bank is `own`.
-pub fn Output.follow(edit self, edit own: Bank, control: Control) {
-  // `own` follows a receiver that hears only this source, and `self` stays true of the real one.
-  claim every clears_lsb: Bool {
-    alone(own, clears_lsb) == hear_bank(alone(old own, clears_lsb), control)
-  }
-
+// Notes a control change that is going out.
+pub fn Output.follow(edit self, control: Control) {
   claim every player: Size {
     every real: BankSelect {
       if is_true_of(old self, player, real) { is_true_of(self, player, hear_bank(real, control)) }
     }
   }
 
-  own.follow(control)
   if control.number == select_msb {
     self = Output { ..self, msb: :known(control.value), cleared_lsb: :known(0) }
   } else if control.number == select_lsb {

@@ -152,16 +152,12 @@ pub data Forwarded {
   resent_coarse: Data? = none,
 }
 
-// Returns what to send for a control change from the source whose input is `own`.
-pub fn Output.forward(edit self, edit own: Input, control: Control) -> Forwarded {
-  spec chosen = selected(old own)
-  spec kept = alone(old own, target(chosen)).kept
+// Returns what to send for a control change from the source whose input, `own`, has followed it.
+pub fn Output.forward(edit self, own: Input, control: Control) -> Forwarded {
+  spec chosen = selected(own)
+  spec kept = alone(own, target(chosen)).kept
 
-  // `own` follows a receiver that hears only this source, and `self` stays true of the real one.
-  claim every watched: Target {
-    alone(own, watched) == hear_as_meant(alone(old own, watched), control)
-  }
-
+  // `self` stays true of the real receiver.
   claim every real: Receiver {
     if is_true_of(old self, real) { is_true_of(self, hear_all(real, result.controls)) }
   }
@@ -214,7 +210,6 @@ pub fn Output.forward(edit self, edit own: Input, control: Control) -> Forwarded
     every sent in result.controls { not is_selection(sent) }
   }
 
-  own.follow(control)
   parameter = own.selection.parameter()
   var forwarded = Forwarded {}
   match role(control.number) {

@@ -7,7 +7,7 @@
 // track has made such a choice on a channel itself, it follows its file's other tracks.
 part proofs/router
 
-import ./banks { Bank }
+import ./banks
 import ./midi { Channel, Control, Data, Event, Message }
 import ./parameters { Setting }
 import ./receiver {
@@ -16,11 +16,7 @@ import ./receiver {
 }
 import ./routing_spec { came_on, keeps_meaning, moved, passes_on }
 import ./sharing_spec { has_own_bank, has_own_parameter, selects_bank, selects_parameter, takes_up }
-
-type SourceChannel {
-  parameters: parameters.Input = parameters.Input.new(),
-  bank: Bank = Bank.new(),
-}
+import ./source_state { SourceChannel, SourceState }
 
 // Half of a bank select or of a selection.
 data Choice { channel: Channel, control: Control, is_bank: Bool }
@@ -61,18 +57,11 @@ fn Chosen.has(self, choice: Choice) -> Bool {
   if choice.is_bank { @banks[choice.channel] } else { @parameters[choice.channel] }
 }
 
-// `counted` is what the source has `played`, with the choices that it took up from other tracks.
 type Source {
-  channels: [SourceChannel; 16] = [SourceChannel {}; 16],
+  state: SourceState = SourceState.new(),
   chosen: Chosen = Chosen {},
   played: ProofOnly<List<Event>> = proof_only([]),
-  counted: ProofOnly<List<Event>> = proof_only([]),
 }
-  claim every channel in 0..16 {
-    every view: View {
-      @channels[channel].alone(view) == meant(view, channel, @counted)
-    }
-  }
   claim every channel in 0..16 {
     @chosen.banks[channel] == has_own_bank(channel, @played)
       and @chosen.parameters[channel] == has_own_parameter(channel, @played)
@@ -116,7 +105,7 @@ pub spec fn Router.played(self, source: Int) -> [Event] {
 
 // The same, with the events of other tracks that count as the source's own.
 pub spec fn Router.counted(self, source: Int) -> [Event] {
-  if @sources.get(source) is some(own) { own.counted } else { [] }
+  if @sources.get(source) is some(own) { own.state.counted } else { [] }
 }
 
 pub fn Router.new(files: [Size], onto: Channel?) -> Router {
@@ -163,10 +152,10 @@ pub fn Router.route(edit self, source: Size, event: Event) -> Routed {
   }
 
   edit own = @sources[source]
-  routed = forward(edit @outputs, source, edit own.channels, event, @onto)
+  own.state.follow(event)
+  routed = forward(edit @outputs, source, own.state.channels, event, @onto)
   own.chosen.follow(event)
   own.played = proof_only(own.played + [event])
-  own.counted = proof_only(own.counted + [event])
   @stream = proof_only(@stream + [Sent { source, events: routed.events }])
   if choice_in(event) is some(choice) { share(edit @sources, @files, @files[source], choice) }
   routed
@@ -192,11 +181,7 @@ fn Source.offer(edit self, choice: Choice) {
   proved require choice.is_valid()
   claim @was_offered(old self, true, choice)
 
-  if @chosen.has(choice) { return }
-  edit channel = @channels[choice.channel]
-  channel.bank.follow(choice.control)
-  channel.parameters.follow(choice.control)
-  @counted = proof_only(@counted + [choice.event()])
+  if not @chosen.has(choice) { @state.follow(:message(choice.control.on(choice.channel))) }
 }
 
 // Returns the source's setting on the event's channel, if the event is a control change.
@@ -210,23 +195,18 @@ pub fn Router.setting_for(self, source: Size, event: Event) -> Setting? {
 
   :message(message) = event else return none
   if message.control() is none { return none }
-  @sources[source].channels[message.channel()].parameters.setting()
+  @sources[source].state.channels[message.channel()].parameters.setting()
 }
 
+// `own` is the source's state, which has followed the event already.
 fn forward(
   edit outputs: [OutputChannel; 16],
   source: Size,
-  edit own: [SourceChannel; 16],
+  own: [SourceChannel; 16],
   event: Event,
   onto: Channel?,
 ) -> Routed {
   claim passes_on(moved(event, onto), result.events)
-  claim every channel in 0..16 {
-    every view: View {
-      own[channel].alone(view) == hear_meant((old own)[channel].alone(view), channel, event)
-    }
-  }
-
   claim every channel in 0..16 {
     every before: State {
       every player: Size {
@@ -249,7 +229,7 @@ fn forward(
           moved(event, onto),
           result.events,
           before,
-          (old own)[came_on(event)].alone(before.view()),
+          own[came_on(event)].alone(before.view()),
         )
       }
     }
@@ -258,10 +238,9 @@ fn forward(
   match event {
     :message(message) => if midi.can_run(message.status) {
       outgoing = message.moved_to(onto)
-      return outputs[outgoing.channel()].forward(source, edit own[message.channel()], outgoing)
+      return outputs[outgoing.channel()].forward(source, own[message.channel()], outgoing)
     }
     :real_time(byte) => if byte == midi.system_reset {
-      own = [SourceChannel {}; 16]
       for edit output in outputs {
         output.parameters.doubt()
         output.banks.doubt()
@@ -279,19 +258,10 @@ fn forward(
   Routed { events: [event] }
 }
 
-fn OutputChannel.forward(
-  edit self,
-  source: Size,
-  edit own: SourceChannel,
-  message: Message,
-) -> Routed {
+fn OutputChannel.forward(edit self, source: Size, own: SourceChannel, message: Message) -> Routed {
   require midi.can_run(message.status)
   spec on = Int(message.status) % 16
   claim passes_on(:message(message), result.events)
-  claim every view: View {
-    own.alone(view) == hear_meant((old own).alone(view), on, :message(message))
-  }
-
   claim every before: State {
     every player: Size {
       if (old self).is_true_of(player, before) {
@@ -302,7 +272,7 @@ fn OutputChannel.forward(
 
   claim every before: State {
     if (old self).is_true_of(source, before) {
-      keeps_meaning(on, :message(message), result.events, before, (old own).alone(before.view()))
+      keeps_meaning(on, :message(message), result.events, before, own.alone(before.view()))
     }
   }
 
@@ -320,8 +290,8 @@ fn OutputChannel.forward(
   }
 
   control = message.control() else return Routed { events: [Event.message(message)] }
-  @banks.follow(edit own.bank, control)
-  forwarded = @parameters.forward(edit own.parameters, control)
+  @banks.follow(control)
+  forwarded = @parameters.forward(own.parameters, control)
   Routed {
     events: events_on(channel, forwarded.controls),
     added: Added { selection: forwarded.adds_selection, coarse: forwarded.resent_coarse },
@@ -347,13 +317,6 @@ fn events_on(channel: Channel, controls: [Control]) -> List<Event> {
   }
 
   controls.map(control => Event.message(control.on(channel)))
-}
-
-spec fn SourceChannel.alone(self, view: View) -> State {
-  State {
-    parameters: parameters.alone(@parameters, view.watched),
-    bank: banks.alone(@bank, view.clears_lsb),
-  }
 }
 
 spec fn OutputChannel.is_true_of(self, player: Size, state: State) -> Bool {

@@ -42,5 +42,5 @@ spec fn Choice.is_valid(self) -> Bool {
 spec fn Source.was_offered(self, before: Source, is_offered: Bool, choice: Choice) -> Bool {
   is_taken = is_offered and takes_up(before.played, choice.event())
   @played == before.played
-    and @counted == before.counted + if is_taken { [choice.event()] } else { [] }
+    and @state.counted == before.state.counted + if is_taken { [choice.event()] } else { [] }
 }
