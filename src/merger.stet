@@ -32,7 +32,9 @@ pub type Merger { pub readonly timeline: Timeline, routes: Router }
   claim every source, sent in @timeline.sent { @routes.played(source) == events_in(sent) }
   // A source that has its file to itself, as a text source does, takes up nothing.
   claim every source, sent in @timeline.sent {
-    if sharing_spec.is_alone(source, @routes.files) { @routes.counted(source) == events_in(sent) }
+    if sharing_spec.is_alone(source, @routes.sharing.files) {
+      @routes.counted(source) == events_in(sent)
+    }
   }
 
 // What went out in each turn so far.
@@ -42,7 +44,7 @@ pub spec fn Merger.stream(self) -> [Sent] { @routes.stream }
 pub spec fn Merger.onto(self) -> Channel? { @routes.onto }
 
 // The number of each source's file.
-pub spec fn Merger.files(self) -> [Size] { @routes.files }
+pub spec fn Merger.files(self) -> [Size] { @routes.sharing.files }
 
 // The events so far that count as the source's own.
 pub spec fn Merger.counted(self, source: Int) -> [Event] { @routes.counted(source) }

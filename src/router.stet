@@ -1,71 +1,19 @@
-// Keeps what each source has selected on each channel, and what the merged stream has.
+// Keeps what the merged stream has selected, and adds what each event needs to keep its meaning.
 //
 // A source's selections are kept by the channel that they came on, and the merged stream's by the
 // channel that they went out on. So channels that are moved onto one take turns, as sources do.
-//
-// A MIDI file may select a bank or a parameter on one track, and use it on another. So until a
-// track has made such a choice on a channel itself, it follows its file's other tracks.
 part proofs/router
 
 import ./banks
 import ./midi { Channel, Control, Data, Event, Message }
 import ./parameters { Setting }
 import ./receiver {
-  Habits, Sent, State, View, control_on, hear_events, hear_meant, is_bank_select, is_program_on,
-  is_selection, is_value, meant, real, target, with_bank_reset,
+  Habits, Sent, State, View, control_on, hear_events, meant, real, with_bank_reset,
 }
 import ./routing_spec { came_on, keeps_meaning, moved, passes_on }
-import ./sharing_spec { has_own_bank, has_own_parameter, selects_bank, selects_parameter, takes_up }
+import ./sharing { Sharing }
+import ./sharing_spec { takes_up }
 import ./source_state { SourceChannel, SourceState }
-
-// Half of a bank select or of a selection.
-data Choice { channel: Channel, control: Control, is_bank: Bool }
-
-fn choice_in(event: Event) -> Choice? {
-  claim if result is some(choice) {
-    choice.is_valid() and choice.event() == event
-  } else {
-    every channel in 0..16 {
-      not selects_bank(channel, event) and not selects_parameter(channel, event)
-    }
-  }
-
-  :message(message) = event else return none
-  control = try message.control()
-  is_bank = banks.selects_bank(control)
-  if is_bank or parameters.role(control.number) is :select_msb(_) | :select_lsb(_) {
-    Choice { channel: message.channel(), control, is_bank }
-  } else {
-    none
-  }
-}
-
-// The channels on which a source has ever chosen for itself. No reset undoes that.
-type Chosen { banks: [Bool; 16] = [false; 16], parameters: [Bool; 16] = [false; 16] }
-
-fn Chosen.follow(edit self, event: Event) {
-  claim every channel in 0..16 {
-    @banks[channel] == ((old @banks)[channel] or selects_bank(channel, event))
-      and @parameters[channel] == ((old @parameters)[channel] or selects_parameter(channel, event))
-  }
-
-  choice = choice_in(event) else return
-  if choice.is_bank { @banks[choice.channel] = true } else { @parameters[choice.channel] = true }
-}
-
-fn Chosen.has(self, choice: Choice) -> Bool {
-  if choice.is_bank { @banks[choice.channel] } else { @parameters[choice.channel] }
-}
-
-type Source {
-  state: SourceState = SourceState.new(),
-  chosen: Chosen = Chosen {},
-  played: ProofOnly<List<Event>> = proof_only([]),
-}
-  claim every channel in 0..16 {
-    @chosen.banks[channel] == has_own_bank(channel, @played)
-      and @chosen.parameters[channel] == has_own_parameter(channel, @played)
-  }
 
 type OutputChannel {
   parameters: parameters.Output = parameters.Output.new(),
@@ -78,16 +26,16 @@ pub data Added { selection: Bool = false, coarse: Data? = none, bank: Bool = fal
 // All that goes out for one event.
 pub data Routed { events: List<Event>, added: Added = Added {} }
 
-// Every channel message goes out on `onto`, if that is given. Sources with the same number in
-// `files` are tracks of one file. `stream` is all that `route` has returned.
+// Every channel message goes out on `onto`, if that is given. `stream` is all that `route` has
+// returned.
 pub type Router {
   pub readonly onto: Channel?,
-  pub readonly files: List<Size>,
-  sources: List<Source>,
+  pub readonly sharing: Sharing,
+  sources: List<SourceState>,
   outputs: [OutputChannel; 16] = [OutputChannel {}; 16],
   pub readonly stream: ProofOnly<List<Sent>> = proof_only([]),
 }
-  claim @files.size == @sources.size
+  claim @sharing.files.size == @sources.size
   claim every channel in 0..16 {
     every habits: Habits {
       every player: Size {
@@ -99,13 +47,11 @@ pub type Router {
 pub spec fn Router.source_count(self) -> Int { @sources.size }
 
 // All that `route` has been given from the source.
-pub spec fn Router.played(self, source: Int) -> [Event] {
-  if @sources.get(source) is some(own) { own.played } else { [] }
-}
+pub spec fn Router.played(self, source: Int) -> [Event] { @sharing.played(source) }
 
 // The same, with the events of other tracks that count as the source's own.
 pub spec fn Router.counted(self, source: Int) -> [Event] {
-  if @sources.get(source) is some(own) { own.state.counted } else { [] }
+  if @sources.get(source) is some(own) { own.counted } else { [] }
 }
 
 pub fn Router.new(files: [Size], onto: Channel?) -> Router {
@@ -114,9 +60,9 @@ pub fn Router.new(files: [Size], onto: Channel?) -> Router {
     result.played(source).size == 0 and result.counted(source).size == 0
   }
 
-  claim result.files == files
+  claim result.sharing.files == files
 
-  Router { onto, files, sources: List.filled(files.size, Source {}) }
+  Router { onto, sharing: Sharing.new(files), sources: List.filled(files.size, SourceState.new()) }
 }
 
 // Returns the events that give a source's event its own meaning in the merged stream. Call it in
@@ -140,48 +86,25 @@ pub fn Router.route(edit self, source: Size, event: Event) -> Routed {
   }
 
   claim @stream == old @stream + [Sent { source, events: result.events }]
-  claim @source_count() == (old self).source_count() and @onto == old @onto and @files == old @files
+  claim @source_count() == (old self).source_count()
+    and @onto == old @onto
+    and @sharing.files == old @sharing.files
   claim every each in 0..@source_count() {
     @played(each) == (old self).played(each) + if each == source { [event] } else { [] }
   }
 
   claim every each in 0..@source_count() {
     counts = each == source
-      or (@files[each] == @files[source] and takes_up((old self).played(each), event))
+      or (@sharing.files[each] == @sharing.files[source]
+        and takes_up((old self).played(each), event))
     @counted(each) == (old self).counted(each) + if counts { [event] } else { [] }
   }
 
-  edit own = @sources[source]
-  own.state.follow(event)
-  routed = forward(edit @outputs, source, own.state.channels, event, @onto)
-  own.chosen.follow(event)
-  own.played = proof_only(own.played + [event])
+  @sources[source].follow(event)
+  routed = forward(edit @outputs, source, @sources[source].channels, event, @onto)
   @stream = proof_only(@stream + [Sent { source, events: routed.events }])
-  if choice_in(event) is some(choice) { share(edit @sources, @files, @files[source], choice) }
+  @sharing.share(source, event, edit @sources)
   routed
-}
-
-// Offers a choice to each track of the file that it was made in.
-fn share(edit sources: [Source], files: [Size], file: Size, choice: Choice) {
-  proved require files.size == sources.size, choice.is_valid()
-  claim every at, track in sources {
-    track.was_offered((old sources)[at], files[at] == file, choice)
-  }
-
-  for at in 0..sources.size {
-    invariant every each, track in sources {
-      track.was_offered((old sources)[each], each < at and files[each] == file, choice)
-    }
-
-    if files[at] == file { sources[at].offer(choice) }
-  }
-}
-
-fn Source.offer(edit self, choice: Choice) {
-  proved require choice.is_valid()
-  claim @was_offered(old self, true, choice)
-
-  if not @chosen.has(choice) { @state.follow(:message(choice.control.on(choice.channel))) }
 }
 
 // Returns the source's setting on the event's channel, if the event is a control change.
@@ -195,7 +118,7 @@ pub fn Router.setting_for(self, source: Size, event: Event) -> Setting? {
 
   :message(message) = event else return none
   if message.control() is none { return none }
-  @sources[source].state.channels[message.channel()].parameters.setting()
+  @sources[source].channels[message.channel()].parameters.setting()
 }
 
 // `own` is the source's state, which has followed the event already.

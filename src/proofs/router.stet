@@ -31,16 +31,3 @@ proof fn spares_channel(before: State, channel: Int, other: Int, events: [Event]
     spares_channel(before, channel, other, events[..events.size - 1])
   }
 }
-
-spec fn Choice.event(self) -> Event { :message(@control.on(@channel)) }
-
-spec fn Choice.is_valid(self) -> Bool {
-  if @is_bank { is_bank_select(@control) } else { is_selection(@control) }
-}
-
-// The source is as it was `before`, but for a choice that it was offered and had to take up.
-spec fn Source.was_offered(self, before: Source, is_offered: Bool, choice: Choice) -> Bool {
-  is_taken = is_offered and takes_up(before.played, choice.event())
-  @played == before.played
-    and @state.counted == before.state.counted + if is_taken { [choice.event()] } else { [] }
-}
