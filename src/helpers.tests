@@ -4,6 +4,7 @@ import ./midi { Channel }
 import ./midi_file
 import ./outputs
 import ./recording { Recording }
+import ./source { Source }
 
 pub fn pick(edit rng: Rng, choices: [Int]) -> Int { choices[rng.below(choices.size)] }
 
@@ -13,31 +14,28 @@ pub fn recording_of(text: Str) -> Recording {
   reader.finish()
 }
 
-// Numbers for so many sources that are each a file of their own.
-pub fn apart(count: Size) -> List<Size> { List.filled_by(count, source => source) }
+// Each text is a file of its own.
+pub fn sources_of(texts: [Str], names: [Str] = ["a", "b", "c", "d"]) -> List<Source> {
+  List.filled_by(texts.size, at => Source {
+    name: names[at],
+    file_number: at,
+    recording: recording_of(texts[at]),
+  })
+}
 
 // Merges sources that are given as text, and returns the stream as text.
-pub fn merged(sources: [Str], onto: Channel? = none) -> Text {
-  names: List<Text> = List.filled(sources.size, "source")
-  outputs.merge(
-    sources.map(text => recording_of(text)),
-    apart(sources.size),
-    names,
-    :timed,
-    onto,
-  ).stream.utf8_lossy()
+pub fn merged(texts: [Str], onto: Channel? = none) -> Text {
+  outputs.merge(sources_of(texts), :timed, onto).stream.utf8_lossy()
 }
 
 // The same for MIDI files.
 pub fn merged_files(files: [List<u8>], onto: Channel? = none) -> Text {
-  var tracks = List<Recording>(), numbers = List<Size>()
+  var sources = List<Source>()
   for number, file in files {
-    tracks.append(midi_file.read(file))
-    numbers.grow_to(tracks.size, number)
+    sources.append(source.tracks_of("take", number, midi_file.read(file)))
   }
 
-  names: List<Text> = List.filled(tracks.size, "source")
-  outputs.merge(tracks, numbers, names, :timed, onto).stream.utf8_lossy()
+  outputs.merge(sources, :timed, onto).stream.utf8_lossy()
 }
 
 // The bytes that these digits spell. Spaces and line ends are only for the eye.

@@ -1,7 +1,9 @@
 // The readable list of what the merged stream does, with a row for each note and change.
+import printf
 import ./merger { Turn }
 import ./midi { Control, Data, Event, Message, RealTime }
 import ./parameters { Parameter }
+import ./source { Source }
 import ./stream_text { Milliseconds, time_text }
 
 // Only one SysEx goes out at a time, so one start and one size are enough.
@@ -13,7 +15,8 @@ pub type Listing {
   sysex_data_size: Size = 0,
 }
 
-pub fn Listing.new(names: [Text]) -> Listing {
+pub fn Listing.new(sources: [Source]) -> Listing {
+  names = sources.map(each => printf.replace_control_chars(each.name))
   heading = "source"
   var name_width = heading.size
   for name in names { name_width = max(name_width, name.char_count()) }

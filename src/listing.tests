@@ -1,18 +1,12 @@
-import ./helpers { apart, merged, recording_of }
+import ./helpers { merged, sources_of }
 import ./midi { Channel }
 import ./model { Habits, Heard }
 import ./outputs
 import ./players
 import ./schedule { Delivery }
 
-fn listed(sources: [Str], names: [Text] = ["keyboard", "pâds"], onto: Channel? = none) -> Text {
-  outputs.merge(
-    sources.map(text => recording_of(text)),
-    apart(sources.size),
-    names,
-    :timed,
-    onto,
-  ).list
+fn listed(texts: [Str], names: [Str] = ["keyboard", "pâds"], onto: Channel? = none) -> Text {
+  outputs.merge(sources_of(texts, names), :timed, onto).list
 }
 
 // The event column for one source's bytes.
@@ -154,7 +148,7 @@ test "the list tells the same story as the stream" (seed: u64, has_sysex: Bool, 
   onto = each(none, some(channel))
   sources = players.performance(seed, has_sysex)
   texts = sources.map(text => text[..])
-  names: List<Text> = ["a", "b", "c", "d"]
+  names: [Str] = ["a", "b", "c", "d"]
   var story = List<Text>(), sysex = List<Heard>()
   for delivery in schedule.deliveries(
     sources,

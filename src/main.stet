@@ -1,13 +1,14 @@
 import cli
 import file_changes { Snapshot }
 import io
-import printf
+import system
 import ./failure { Failure }
 import ./midi_file
 import ./out_file { OutFile }
 import ./outputs
 import ./recording { BadLine, Recording }
 import ./refusal { Refusal }
+import ./source { Source }
 import ./stream_writer { Format }
 
 // Merges timed MIDI byte streams into one, and prints its notes and parameter changes. Each line of
@@ -30,14 +31,6 @@ type Sources = List<cli.File> where it.size > 0
 // People count channels from 1, and a status byte counts them from 0.
 type ChannelNumber = Int where 1 <= it <= 16
 
-// `position` is the file's among the sources, so one that is named twice counts as two. `track`
-// counts from 1, and is none unless the file has several.
-data Origin { file: cli.File, position: Size, track: Int? }
-
-fn Origin.suffix(self) -> LogLine {
-  if @track is some(number) { "#{number}" } else { "" }
-}
-
 claim never uses files except [
   files.read,
   io.save_or_print,
@@ -56,12 +49,12 @@ spec fn may_write(path: Path, options: Options) -> Bool {
 }
 
 // Returns one recording for a text source, or one for each track of a MIDI file.
-fn read_source(source: cli.File) -> List<Recording> {
-  read_recordings(io.reader(source.path())) catch e {
+fn read_tracks(file: cli.File) -> List<Recording> {
+  read_recordings(io.reader(file.path())) catch e {
     fail Failure.bad_input(match e {
-      BadLine(bad) => "{source}: line {bad.line}: {bad.mistake.message}"
-      Refusal(refused) => "{source}: offset {refused.offset}: {refused.reason.message}"
-      io.Error(cause) => "{source}: {cause.reason}"
+      BadLine(bad) => "{file}: line {bad.line}: {bad.mistake.message}"
+      Refusal(refused) => "{file}: offset {refused.offset}: {refused.reason.message}"
+      io.Error(cause) => "{file}: {cause.reason}"
     })
   }
 }
@@ -76,19 +69,14 @@ fn read_recordings(take input: io.Reader) -> List<Recording> {
   [reader.finish()]
 }
 
-// Each of `origins` says where the recording at the same position is from.
-fn read_sources(sources: [cli.File]) -> (List<Origin>, List<Recording>) {
-  var origins = List<Origin>(), recordings = List<Recording>()
-  for position, file in sources {
-    tracks = read_source(file)
-    for number in 1..=tracks.size {
-      origins.push(Origin { file, position, track: if tracks.size > 1 { number } else { none } })
-    }
-
-    recordings.append(tracks)
+// Files are numbered by position, so one that is named twice counts as two.
+fn read_sources(files: [cli.File]) -> List<Source> {
+  var sources = List<Source>()
+  for number, file in files {
+    sources.append(source.tracks_of(file.text(), number, read_tracks(file)))
   }
 
-  (origins, recordings)
+  sources
 }
 
 fn output_format(options: Options) -> Format {
@@ -105,16 +93,15 @@ fn output_format(options: Options) -> Format {
 }
 
 // Returns true if there was any damage.
-fn report_damage(origins: [Origin], recordings: [Recording]) -> Bool {
-  for at, origin in origins {
-    for warning in recordings[at].warnings {
-      Log.line(
-        "midimerge: {origin.file}{origin.suffix()}: {warning.place.description()}: {warning.damage.message}"
-      )
+fn report_damage(sources: [Source]) -> Bool {
+  for each in sources {
+    name = system.unquoted_line(each.name)
+    for warning in each.recording.warnings {
+      Log.line("midimerge: {name}: {warning.place.description()}: {warning.damage.message}")
     }
   }
 
-  recordings.any(each => not each.warnings.is_empty())
+  sources.any(each => not each.recording.warnings.is_empty())
 }
 
 // The list mustn't follow the stream, since a receiver would play its text as data bytes.
@@ -138,17 +125,14 @@ fn run(options: Options) -> u8 {
   claim before Snapshot.replace_if_unchanged(_, path, _, _) { may_write(path, options) }
 
   format = output_format(options)
-  (origins, recordings) = read_sources(options.sources)
+  sources = read_sources(options.sources)
   out = OutFile { file: options.out, force: options.force }
   out.check(options.sources)
   is_stdout_taken = out.is_stdout()
-  is_damaged = report_damage(origins, recordings)
+  is_damaged = report_damage(sources)
 
-  names =
-    origins.map(origin => printf.replace_control_chars("{origin.file.text()}{origin.suffix()}"))
   onto = options.channel.map(number => u8(number - 1))
-  files = origins.map(origin => origin.position)
-  merged = outputs.merge(recordings, files, names, format, onto) catch too_long {
+  merged = outputs.merge(sources, format, onto) catch too_long {
     fail Failure.bad_input("{options.out}: {too_long.message()}")
   }
 

@@ -9,6 +9,7 @@ import ./recording { Recording, Timed }
 import ./router { Added, Routed, Router }
 import ./routing_spec { came_on, keeps_meaning, moved, passes_on }
 import ./sharing_spec { has_own_bank, has_own_parameter, takes_up }
+import ./source { Source }
 import ./stream_text { Milliseconds }
 import ./timeline { Timeline }
 
@@ -32,7 +33,7 @@ pub type Merger { pub readonly timeline: Timeline, routes: Router }
   claim every source, sent in @timeline.sent { @routes.played(source) == events_in(sent) }
   // A source that has its file to itself, as a text source does, takes up nothing.
   claim every source, sent in @timeline.sent {
-    if sharing_spec.is_alone(source, @routes.sharing.files) {
+    if sharing_spec.is_alone(source, @routes.sharing.file_numbers) {
       @routes.counted(source) == events_in(sent)
     }
   }
@@ -44,27 +45,30 @@ pub spec fn Merger.stream(self) -> [Sent] { @routes.stream }
 pub spec fn Merger.onto(self) -> Channel? { @routes.onto }
 
 // The number of each source's file.
-pub spec fn Merger.files(self) -> [Size] { @routes.sharing.files }
+pub spec fn Merger.file_numbers(self) -> [Size] { @routes.sharing.file_numbers }
 
 // The events so far that count as the source's own.
 pub spec fn Merger.counted(self, source: Int) -> [Event] { @routes.counted(source) }
 
-// Recordings with the same number in `files` are tracks of one file.
-pub fn Merger.new(recordings: [Recording], files: [Size], onto: Channel?) -> Merger {
-  require files.size == recordings.size
-  claim result.timeline.recordings == recordings and not result.timeline.is_in_sysex()
-  claim result.onto() == onto and result.files() == files
-  claim every source in 0..files.size { result.counted(source).size == 0 }
+pub fn Merger.new(take sources: List<Source>, onto: Channel?) -> Merger {
+  spec given = old sources
+  claim result.timeline.recordings == given.map(each => each.recording)
+    and not result.timeline.is_in_sysex()
+  claim result.onto() == onto and result.file_numbers() == given.map(each => each.file_number)
+  claim every source in 0..given.size { result.counted(source).size == 0 }
   claim result.stream().size == 0 and every sent in result.timeline.sent { sent.size == 0 }
 
-  Merger { timeline: Timeline.new(recordings), routes: Router.new(files, onto) }
+  routes = Router.new(sources.map(each => each.file_number), onto)
+  var recordings = List<Recording>()
+  for each in take sources { recordings.push(each.recording) }  // `map` would copy every event.
+  Merger { timeline: Timeline.new(recordings), routes }
 }
 
 pub fn Merger.next(edit self) -> Turn? {
   spec sent = old @timeline.sent
   claim terminates
   claim @timeline.recordings == old @timeline.recordings and @onto() == (old self).onto()
-  claim @files() == (old self).files()
+  claim @file_numbers() == (old self).file_numbers()
   claim if result is some(turn) {
     turn.time == @timeline.time
       and turn.onto == @onto()
@@ -86,7 +90,7 @@ pub fn Merger.next(edit self) -> Turn? {
   claim if result is some(Turn { arrival, .. }) {
     every each, played in sent {
       counts = each == arrival.source
-        or (@files()[each] == @files()[arrival.source]
+        or (@file_numbers()[each] == @file_numbers()[arrival.source]
           and takes_up(events_in(played), arrival.event))
       @counted(each) == (old self).counted(each) + if counts { [arrival.event] } else { [] }
     }

@@ -1,5 +1,5 @@
 import ./daw
-import ./helpers { apart, merged, merged_files, recording_of }
+import ./helpers { merged, merged_files, recording_of, sources_of }
 import ./midi { Channel }
 import ./model { Habits, Heard, Parameter }
 import ./outputs
@@ -260,10 +260,8 @@ test "any bytes at all make a well-formed stream" (sources: [List<(u8, u8)>; 3])
 test "a SysEx that lacks its F7 gives the stream and the list that it would with one, among any bytes" (
   seed: u64,
 ) {
-  sources = players.noise(seed)
-  names = List.filled_by(sources.size, source => "source {source}")
-  lacking = sources.map(text => recording_of(text))
-  whole = sources.map(text => recording_of(schedule.with_every_f7(text)))
-  files = apart(sources.size)
-  expect outputs.merge(lacking, files, names, :timed) == outputs.merge(whole, files, names, :timed)
+  lacking = players.noise(seed)
+  whole = lacking.map(text => schedule.with_every_f7(text))
+  expect outputs.merge(sources_of(lacking.map(text => text[..])), :timed)
+    == outputs.merge(sources_of(whole.map(text => text[..])), :timed)
 }

@@ -2,22 +2,15 @@
 import ./listing { Listing }
 import ./merger { Merger }
 import ./midi { Channel }
-import ./recording { Recording }
+import ./source { Source }
 import ./stream_writer { Format, StreamWriter }
 
 pub data Outputs { stream: List<u8>, list: Text }
 
-// For each recording, `files` has the number of its file, and `names` its name. Every channel
-// message goes out on `onto`, if that is given.
-pub fn merge(
-  recordings: [Recording],
-  files: [Size],
-  names: [Text],
-  format: Format,
-  onto: Channel? = none,
-) -> Outputs {
-  var turns = Merger.new(recordings, files, onto)
-  var writer = StreamWriter.new(format), list = Listing.new(names)
+// Every channel message goes out on `onto`, if that is given.
+pub fn merge(take sources: List<Source>, format: Format, onto: Channel? = none) -> Outputs {
+  var writer = StreamWriter.new(format), list = Listing.new(sources)
+  var turns = Merger.new(sources, onto)
   while turns.next() is some(turn) {
     invariant writer.is_in_sysex() == turns.timeline.is_in_sysex()
 

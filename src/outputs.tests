@@ -1,4 +1,4 @@
-import ./helpers { apart, recording_of }
+import ./helpers { sources_of }
 import ./host { Played }
 import ./midi { Channel }
 import ./model
@@ -38,14 +38,13 @@ test "a MIDI file plays each message of the stream once, in order and on time, a
   onto = each(none, some(channel))
   sources = if is_noise { players.noise(seed) } else { players.performance(seed, true) }
   microseconds = [1, 7, 20, 1013, 10_000_019][Int(seed % 5)]
-  names = List.filled_by(sources.size, source => "source {source}")
   due = messages_in(helpers.merged(sources.map(text => text[..]), onto))
 
-  recordings = sources.map(text => recording_of(stretched(text, microseconds)))
-  files = apart(sources.size)
-  merged = merge(recordings, files, names, :midi_file, onto)
+  texts = sources.map(text => stretched(text, microseconds))
+  retimed = sources_of(texts.map(text => text[..]))
+  merged = merge(retimed, :midi_file, onto)
   played = host.play(merged.stream)
   expect played.map(each => each.bytes) == due.map(each => each.1)
   for at, (time, _) in due { expect 0 <= played[at].tick * 20 - time * microseconds < 20 }
-  expect merged.list == merge(recordings, files, names, :timed, onto).list
+  expect merged.list == merge(retimed, :timed, onto).list
 }

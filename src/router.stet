@@ -35,7 +35,7 @@ pub type Router {
   outputs: [OutputChannel; 16] = [OutputChannel {}; 16],
   pub readonly stream: ProofOnly<List<Sent>> = proof_only([]),
 }
-  claim @sharing.files.size == @sources.size
+  claim @sharing.file_numbers.size == @sources.size
   claim every channel in 0..16 {
     every habits: Habits {
       every player: Size {
@@ -54,15 +54,21 @@ pub spec fn Router.counted(self, source: Int) -> [Event] {
   if @sources.get(source) is some(own) { own.counted } else { [] }
 }
 
-pub fn Router.new(files: [Size], onto: Channel?) -> Router {
-  claim result.source_count() == files.size and result.onto == onto and result.stream.size == 0
-  claim every source in 0..files.size {
+pub fn Router.new(file_numbers: [Size], onto: Channel?) -> Router {
+  claim result.source_count() == file_numbers.size
+    and result.onto == onto
+    and result.stream.size == 0
+  claim every source in 0..file_numbers.size {
     result.played(source).size == 0 and result.counted(source).size == 0
   }
 
-  claim result.sharing.files == files
+  claim result.sharing.file_numbers == file_numbers
 
-  Router { onto, sharing: Sharing.new(files), sources: List.filled(files.size, SourceState.new()) }
+  Router {
+    onto,
+    sharing: Sharing.new(file_numbers),
+    sources: List.filled(file_numbers.size, SourceState.new()),
+  }
 }
 
 // Returns the events that give a source's event its own meaning in the merged stream. Call it in
@@ -88,14 +94,14 @@ pub fn Router.route(edit self, source: Size, event: Event) -> Routed {
   claim @stream == old @stream + [Sent { source, events: result.events }]
   claim @source_count() == (old self).source_count()
     and @onto == old @onto
-    and @sharing.files == old @sharing.files
+    and @sharing.file_numbers == old @sharing.file_numbers
   claim every each in 0..@source_count() {
     @played(each) == (old self).played(each) + if each == source { [event] } else { [] }
   }
 
   claim every each in 0..@source_count() {
     counts = each == source
-      or (@sharing.files[each] == @sharing.files[source]
+      or (@sharing.file_numbers[each] == @sharing.file_numbers[source]
         and takes_up((old self).played(each), event))
     @counted(each) == (old self).counted(each) + if counts { [event] } else { [] }
   }

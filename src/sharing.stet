@@ -56,25 +56,25 @@ fn Chosen.has(self, choice: Choice) -> Bool {
   if choice.is_bank { @banks[choice.channel] } else { @parameters[choice.channel] }
 }
 
-// Sources with the same number in `files` are tracks of one file.
-pub type Sharing { pub readonly files: List<Size>, chosen: List<Chosen> }
-  claim @files.size == @chosen.size
+// For each source, the number of its file and what it has chosen.
+pub type Sharing { pub readonly file_numbers: List<Size>, chosen: List<Chosen> }
+  claim @file_numbers.size == @chosen.size
 
 // All that `share` has been given from the source.
 pub spec fn Sharing.played(self, source: Int) -> [Event] {
   if @chosen.get(source) is some(own) { own.played } else { [] }
 }
 
-pub fn Sharing.new(files: [Size]) -> Sharing {
-  Sharing { files, chosen: List.filled(files.size, Chosen {}) }
+pub fn Sharing.new(file_numbers: [Size]) -> Sharing {
+  Sharing { file_numbers, chosen: List.filled(file_numbers.size, Chosen {}) }
 }
 
 // If the event is a choice, passes it to each other track of the sender's file that hasn't made
 // that choice itself.
 pub fn Sharing.share(edit self, sender: Size, event: Event, edit states: [SourceState]) {
-  proved require states.size == @files.size
-  claim @files == old @files
-  claim every track in 0..@files.size {
+  proved require states.size == @file_numbers.size
+  claim @file_numbers == old @file_numbers
+  claim every track in 0..@file_numbers.size {
     @played(track) == (old self).played(track) + if track == sender { [event] } else { [] }
   }
 
@@ -92,12 +92,16 @@ pub fn Sharing.share(edit self, sender: Size, event: Event, edit states: [Source
       state.counted == (old states)[each].counted + if is_taken { [event] } else { [] }
     }
 
-    if track != sender and @files[track] == @files[sender] and not @chosen[track].has(choice) {
+    if track != sender
+        and @file_numbers[track] == @file_numbers[sender]
+        and not @chosen[track].has(choice) {
       states[track].follow(event)
     }
   }
 }
 
 spec fn Sharing.reaches(self, track: Int, sender: Int, event: Event) -> Bool {
-  track != sender and @files.get(track) == @files.get(sender) and takes_up(@played(track), event)
+  track != sender
+    and @file_numbers.get(track) == @file_numbers.get(sender)
+    and takes_up(@played(track), event)
 }

@@ -28,6 +28,6 @@ pub spec fn takes_up(played: [Event], event: Event) -> Bool {
 }
 
 // Whether no other source is in this one's file.
-pub spec fn is_alone(source: Int, files: [Size]) -> Bool {
-  every other, file in files { other == source or files.get(source) != file }
+pub spec fn is_alone(source: Int, file_numbers: [Size]) -> Bool {
+  every other, file in file_numbers { other == source or file_numbers.get(source) != file }
 }

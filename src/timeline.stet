@@ -9,7 +9,7 @@ import ./stream_text { Milliseconds }
 // `positions` has how many of each source's events have arrived. `time` is when the latest one did.
 // `sent` has what `next` has returned, by source.
 pub type Timeline {
-  pub readonly recordings: [Recording],
+  pub readonly recordings: List<Recording>,
   positions: List<Size>,
   pub readonly gate: Gate,
   pub readonly time: Milliseconds = 0,
@@ -35,15 +35,16 @@ pub type Timeline {
 
 pub spec fn Timeline.is_in_sysex(self) -> Bool { @gate.holder is not none }
 
-pub fn Timeline.new(recordings: [Recording]) -> Timeline {
-  claim result.recordings == recordings and not result.is_in_sysex()
+pub fn Timeline.new(take recordings: List<Recording>) -> Timeline {
+  claim result.recordings == old recordings and not result.is_in_sysex()
   claim every events in result.sent { events.size == 0 }
 
+  count = recordings.size
   Timeline {
     recordings,
-    positions: List.filled(recordings.size, 0),
-    gate: Gate.new(recordings.size),
-    sent: proof_only(nothing_sent(recordings.size)),
+    positions: List.filled(count, 0),
+    gate: Gate.new(count),
+    sent: proof_only(nothing_sent(count)),
   }
 }
 
