@@ -8,7 +8,6 @@ pub table Damage   | message: LogLine {
   undefined_status | "left out an undefined status byte"
   stray_end        | "left out an F7 that ends no SysEx"
   unended_sysex    | "added the F7 of a SysEx that never ends"
-  unended_track    | "the track lacks End of Track, so it may be cut short"
 }
 
 pub type StatusWithData = Status where midi.data_size(it) >= 1

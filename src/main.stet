@@ -97,7 +97,7 @@ fn report_damage(sources: [Source]) -> Bool {
   for each in sources {
     name = system.unquoted_line(each.name)
     for warning in each.recording.warnings {
-      Log.line("midimerge: {name}: {warning.place.description()}: {warning.damage.message}")
+      Log.line("midimerge: {name}: {warning.place.description()}: {warning.cause.description()}")
     }
   }
 

@@ -2,8 +2,10 @@
 import cursor { Cursor }
 import ./recording { Recording }
 import ./refusal { Refusal }
+import ./stream_text { Milliseconds }
 import ./tempo_map { Division, FrameRate, TempoChange, TempoMap, TicksPerBeat, TicksPerFrame }
 import ./track { Track }
+import ./warning { Warning }
 
 pub const signature: Str = "MThd"
 
@@ -82,8 +84,9 @@ fn tempo_changes(take events: Track) -> List<TempoChange> {
   changes
 }
 
+// A missing End of Track is reported last, at the time of the last event that isn't a meta event.
 fn record(take events: Track, tempos: TempoMap) -> Recording {
-  var reader = recording.Reader.new(), has_end = false
+  var reader = recording.Reader.new(), time: Milliseconds = 0, has_end = false
   while events.next() is some(event) {
     if event.content is :end { has_end = true }
     :midi(first, rest) = event.content else continue
@@ -92,5 +95,10 @@ fn record(take events: Track, tempos: TempoMap) -> Recording {
     reader.add_timed(time, rest)
   }
 
-  if has_end { reader.finish() } else { reader.finish_unended_track() }
+  var recorded = reader.finish()
+  if not has_end {
+    recorded.warnings.push(Warning { place: :time(time), cause: :unended_track })
+  }
+
+  recorded
 }

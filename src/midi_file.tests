@@ -1,7 +1,5 @@
 import ./daw { Part }
 import ./helpers { chunk, file_with, hex, recording_of, whole_file }
-import ./recording { Warning }
-import ./stream_text
 
 fn texts(sources: [Str]) -> List<Recording> { sources.map(text => recording_of(text)) }
 
@@ -108,7 +106,7 @@ test "a track is recorded as a text source with the same bytes at the same times
     var warnings = same.warnings.map(warning => by_time(warning, text))
     warnings.dedup()
     var reported = copy tracks[at].warnings
-    if not has_end_of_track { expect reported.pop()?.damage == :unended_track }
+    if not has_end_of_track { expect reported.pop()?.cause == :unended_track }
     expect reported == warnings
   }
 }
@@ -123,7 +121,7 @@ test "a file with any bytes changed is read, or refused at an offset that it has
 }
 
 fn reports_of_no_end(recorded: Recording) -> Int {
-  recorded.warnings.count(warning => warning.damage is :unended_track)
+  recorded.warnings.count(warning => warning.cause is :unended_track)
 }
 
 test "a track is reported once if it lacks End of Track, as it does with any tail zeroed" (

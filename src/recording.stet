@@ -4,28 +4,15 @@ part proofs/recording
 import ./decoder { Damage, Decoder, Step }
 import ./midi { Event, RealTime }
 import ./order { framing, framing_when, is_in_time_order }
-import ./stream_text { Milliseconds, Mistake, time_text }
+import ./stream_text { Milliseconds, Mistake }
+import ./warning { Place, Warning }
 
 // An event arrives with its last byte.
 pub data Timed { time: Milliseconds, event: Event }
 
-// Where in its source a byte is. A MIDI file's track has no lines, so there it's known by its time.
-pub type Place = line(Size) | time(Milliseconds)
-
-pub fn Place.description(self) -> LogLine {
-  match self {
-    :line(line) => "line {line}"
-    :time(time) => "at {time_text(time)} ms"
-  }
-}
-
-pub data Warning { place: Place, damage: Damage }
 pub data BadLine { line: Size, mistake: Mistake }
 
-pub type Recording {
-  pub readonly events: List<Timed> = [],
-  pub readonly warnings: List<Warning> = [],
-}
+pub type Recording { pub readonly events: List<Timed> = [], pub warnings: List<Warning> = [] }
   // Every SysEx is whole and has its end, so none can keep the other sources waiting for good.
   claim framing(@events) is :outside
   claim is_in_time_order(@events) and every each in @events { each.time >= 0 }
@@ -93,19 +80,11 @@ pub fn Reader.finish(take self) -> Recording {
   Recording { events: take draft.events, warnings: take draft.warnings }
 }
 
-// Finishes a track that lacks End of Track, which is reported at the time of its last MIDI bytes.
-pub fn Reader.finish_unended_track(take self) -> Recording {
-  warning = Warning { place: :time(@time), damage: :unended_track }
-  var recorded = @finish()
-  recorded.warnings.push(warning)
-  recorded
-}
-
 fn Draft.add(edit self, step: Step, time: Milliseconds, place: Place, message_place: Place) {
   if step.sysex_lacks_end { @end_sysex() }
-  if step.lost is some(damage) { @warn(Warning { place: message_place, damage }) }
+  if step.lost is some(damage) { @warn(message_place, damage) }
   if step.event is some(event) { @events.push(Timed { time, event }) }
-  if step.damage is some(damage) { @warn(Warning { place, damage }) }
+  if step.damage is some(damage) { @warn(place, damage) }
 }
 
 // Gives the open SysEx an F7 where its data stopped, ahead of any real-time bytes since.
@@ -128,8 +107,9 @@ fn Draft.end_sysex(edit self) {
 }
 
 // A run of bytes with the same damage in one place gets one warning.
-fn Draft.warn(edit self, warning: Warning) {
-  if @warnings.last() != warning { @warnings.push(warning) }
+fn Draft.warn(edit self, place: Place, damage: Damage) {
+  found = Warning { place, cause: :bytes(damage) }
+  if @warnings.last() != found { @warnings.push(found) }
 }
 
 spec fn Draft.has_reached(self, decoder: Decoder, time: Milliseconds) -> Bool {

@@ -14,19 +14,19 @@ test "a message may span lines, and arrives with its last byte" {
 test "a SysEx that never ends is closed and reported where its data stops" {
   expect recording_of("1: F0\n4:") == Recording {
     events: [Timed { time: 1, event: :sysex_start }, Timed { time: 1, event: :sysex_end }],
-    warnings: [Warning { place: :line(1), damage: :unended_sysex }],
+    warnings: [Warning { place: :line(1), cause: :bytes(:unended_sysex) }],
   }
 
   expect recording_of("0: F0 7D 01\n100: FE").warnings
-    == [Warning { place: :line(1), damage: :unended_sysex }]
+    == [Warning { place: :line(1), cause: :bytes(:unended_sysex) }]
 }
 
 test "damage is reported by line, once for each run of it" {
   expect recording_of("# joined late\n0: 3C 64 3E 64\n1: 40 90 3C F7").warnings == [
-    Warning { place: :line(2), damage: :no_status },
-    Warning { place: :line(3), damage: :no_status },
-    Warning { place: :line(3), damage: :cut_short },
-    Warning { place: :line(3), damage: :stray_end },
+    Warning { place: :line(2), cause: :bytes(:no_status) },
+    Warning { place: :line(3), cause: :bytes(:no_status) },
+    Warning { place: :line(3), cause: :bytes(:cut_short) },
+    Warning { place: :line(3), cause: :bytes(:stray_end) },
   ]
 }
 
@@ -56,10 +56,10 @@ test "no data byte is left out without a warning" (lines: List<List<u8>>) {
   kept = recording.events.sum(each => data_bytes_in(each.event))
   expect kept <= given
   if kept < given {
-    expect recording.warnings.any(each => each.damage is :no_status | :cut_short)
+    expect recording.warnings.any(each => each.cause is :bytes(:no_status | :cut_short))
   }
 
-  if recording.warnings.any(each => each.damage is :no_status) { expect kept < given }
+  if recording.warnings.any(each => each.cause is :bytes(:no_status)) { expect kept < given }
 }
 
 test "a comment doesn't swallow a file whose lines end with CR alone" {
@@ -95,7 +95,7 @@ test "every line is read or the file is refused, whatever its line ends and comm
 
 test "a message that is cut short is reported on its own line, and not where that is found out" {
   expect recording_of("0: 90 3C\n1: F8\n{each("2: C0 05", "# the end")}").warnings
-    == [Warning { place: :line(1), damage: :cut_short }]
+    == [Warning { place: :line(1), cause: :bytes(:cut_short) }]
 }
 
 table LineKind      | text: Str        | is_damaged: Bool {
@@ -140,8 +140,8 @@ test "a track's damage is reported by time, once for each run of it" {
   reader.add_timed(4, [0xF0, 0x7D])
   reader.add_timed(5, [0xFE])
   expect reader.finish().warnings == [
-    Warning { place: :time(1), damage: :no_status },
-    Warning { place: :time(2.5), damage: :cut_short },
-    Warning { place: :time(4), damage: :unended_sysex },
+    Warning { place: :time(1), cause: :bytes(:no_status) },
+    Warning { place: :time(2.5), cause: :bytes(:cut_short) },
+    Warning { place: :time(4), cause: :bytes(:unended_sysex) },
   ]
 }
