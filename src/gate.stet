@@ -1,5 +1,7 @@
 // Decides when each event may use the output. A SysEx holds the output from its first byte to its
-// last, and meanwhile the other sources' events wait, apart from their real-time bytes.
+// last. Meanwhile the other sources' messages, SysExes and System Resets wait. Their other
+// real-time bytes go through it, unless backlog.stet holds them behind a waiting event of their own
+// source.
 import ./backlog { Backlog }
 import ./midi { Event }
 import ./order { is_clock, is_transport, may_interrupt, same_order, unblocked }

@@ -1,6 +1,9 @@
 #!/bin/sh
-# Merges about what two MIDI cables can carry in ten minutes, and then holds one of them up behind a
-# SysEx of a megabyte.
+# Runs four large merges:
+# - about what two MIDI cables can carry in ten minutes
+# - one of those cables, held up behind a SysEx of a megabyte
+# - that cable beside SysExes that lack their F7
+# - two sources that set every NRPN on every channel
 set -eu
 
 count=600000
