@@ -40,7 +40,9 @@ type Chosen {
       and @parameters[channel] == has_own_parameter(channel, @played)
   }
 
-fn Chosen.follow(edit self, event: Event) {
+// Returns the choice that the event makes, if any.
+fn Chosen.follow(edit self, event: Event) -> Choice? {
+  claim result == choice_in(event)
   claim @played == old @played + [event]
   claim every channel in 0..16 {
     @banks[channel] == ((old @banks)[channel] or selects_bank(channel, event))
@@ -48,8 +50,9 @@ fn Chosen.follow(edit self, event: Event) {
   }
 
   @played = proof_only(@played + [event])
-  choice = choice_in(event) else return
+  choice = try choice_in(event)
   if choice.is_bank { @banks[choice.channel] = true } else { @parameters[choice.channel] = true }
+  choice
 }
 
 fn Chosen.has(self, choice: Choice) -> Bool {
@@ -84,8 +87,7 @@ pub fn Sharing.share(edit self, sender: Size, event: Event, edit states: [Source
         + if (old self).reaches(track, sender, event) { [event] } else { [] }
   }
 
-  @chosen[sender].follow(event)
-  choice = choice_in(event) else return
+  choice = @chosen[sender].follow(event) else return
   for track in 0..states.size {
     invariant every each, state in states {
       is_taken = each < track and (old self).reaches(each, sender, event)

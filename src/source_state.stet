@@ -23,7 +23,8 @@ pub type SourceState {
 
 pub fn SourceState.new() -> SourceState { SourceState {} }
 
-pub fn SourceState.follow(edit self, event: Event) {
+// It's inline since most events change nothing here, and a call for each would slow the merge.
+pub inline fn SourceState.follow(edit self, event: Event) {
   claim @counted == old @counted + [event]
   claim every channel in 0..16 {
     every view: View {
@@ -37,7 +38,7 @@ pub fn SourceState.follow(edit self, event: Event) {
     channel.bank.follow(control)
     channel.parameters.follow(control)
   } else if event is :real_time(midi.system_reset) {
-    @channels = [SourceChannel {}; 16]
+    for edit channel in @channels { channel = SourceChannel {} }
   }
 
   @counted = proof_only(@counted + [event])
