@@ -60,22 +60,29 @@
   from 1 and programs from 0, and calls key 60 C4.
 
 ### Tracks
+- Tempo starts at 500,000 microseconds a quarter note. A change in any track holds for that whole file
+  and no other, and at equal ticks the last in the file wins. SMPTE timing (24, 25, 29.97 or 30 frames a
+  second) ignores tempo. Other meta events and unknown chunks are skipped.
+- An F0 event gives F0 and its bytes, and an F7 event just its bytes.
+- A channel event always gives its status, and an omitted one is that of the track's last channel event,
+  even across other events. So it ends a SysEx that lacks its F7, and cuts short a message that an F7
+  event began.
 - A track that has no MIDI bytes, such as a tempo track, still has its number.
 - A track's own half of a bank or a selection joins the half that it took from another track. Its own
   reset clears what it took, but never makes it follow the others again once it has chosen for itself.
 - Tracks share by the channel that a message came on, and in the order of the merged stream. So at
   equal times, a later track's choice comes too late for an earlier one. A file that's named twice
   counts as two.
-- A channel event always gives its status, even one that the file omits. So it ends a SysEx that lacks
-  its F7, and cuts short a message that an F7 event began.
-- A missing End of Track is reported after its track's other damage, at the time of the last event that
-  isn't a meta event, or at 0 if there's none.
+- A missing End of Track is reported once, after its track's other damage, at the time of the last event
+  that isn't a meta event, or at 0 if there's none.
 
 ### MIDI files that are refused
 - An offset is decimal and counts from 0. It's that of the wrong field's first byte, or of the first
   byte that's missing.
 - A header is impossible if it's under 6 bytes, or has a format above 2, no tracks, format 0 with
   several, 0 ticks to a quarter note or a frame, or another frame rate. A longer one's rest is skipped.
+- A file is broken if it has more or fewer tracks than its header counts, anything after an End of
+  Track, or stray bytes after its last chunk. Bytes in the form of a whole chunk count as an unknown one.
 - A tempo is impossible if it's 0 or isn't 3 bytes long, even with SMPTE timing. A delta time or a
   length is impossible if it takes over 4 bytes, and so is an End of Track whose length isn't 0.
 - An event is impossible if it begins with F1 to F6 or F8 to FE, omits a status that its track never
@@ -84,6 +91,10 @@
   offset.
 
 ### MIDI files that are written
-- A silence counts from the start or the event before, so it includes the time that a SysEx takes to
-  arrive.
+- The file is format 0, with 25,000 ticks a quarter note and one tempo of 500,000.
+- A status is left out only straight after a channel event with the same one.
+- A SysEx is one F0 event at its F7's time, after any real-time bytes from inside it. Each real-time
+  byte or system common message is an F7 event of its own.
+- A silence has to fit in one delta time. It counts from the start or the event before, so it includes
+  the time that a SysEx takes to arrive.
 - A SysEx of over 256 MB or a track of over 4 GB is refused, since a MIDI file can't hold it.

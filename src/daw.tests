@@ -1,5 +1,5 @@
 // Random MIDI files, each with the text sources that its tracks stand for. It's written from the
-// standard and README.md, with none of the program's code.
+// standard, README.md and NOTES.md, with none of the program's code.
 import random { Rng }
 import ./helpers { chunk, pick }
 import ./timed_lines

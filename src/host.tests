@@ -1,5 +1,5 @@
 // A strict player for the MIDI files that the program writes. It's written from the standard and
-// README.md, with none of the program's code.
+// NOTES.md, with none of the program's code.
 import ./helpers { hex }
 
 // A whole message, with its status.

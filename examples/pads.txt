@@ -1,0 +1,3 @@
+# Drum pads play on channel 10.
+12: 99 24 7F
+25: 24 00
